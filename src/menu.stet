@@ -1,0 +1,51 @@
+// What a salon sells. All prices are in whole yen, before tax.
+import json { Json }
+
+pub type Yen = Int where 0 <= it
+
+// A sum of prices. It's wide enough that no menu or order can overflow it.
+pub type Total = i128
+
+pub type Kind = color | painting | stone
+
+// Something that goes on one nail as one layer.
+pub data Decoration { name: Text, kind: Kind, price: Yen }
+
+pub data Menu { decorations: List<Decoration> }
+
+pub Menu is Json
+
+// The part of the menu in which a name is looked up.
+pub type Section = decoration
+
+pub type MenuError = listed_twice(Section, Text)
+
+pub MenuError is Shown {
+  fn text(self) -> Text {
+    match self {
+      :listed_twice(section, name) => "the menu lists the {section.name} \"{name}\" twice"
+    }
+  }
+}
+
+// Finds the first thing that would make a price a matter of guessing.
+pub fn Menu.mistake(self) -> MenuError? {
+  repeated(:decoration, @decorations.map(entry => entry.name))
+}
+
+fn repeated(section: Section, names: [Text]) -> MenuError? {
+  var seen = Set<Text>()
+  for name in names {
+    if seen.has(name) { return :listed_twice(section, name) }
+    seen.add(name)
+  }
+
+  none
+}
+
+pub fn Menu.decoration(self, name: Str) -> Decoration? {
+  claim (result is none) == @decorations.all(entry => entry.name != name)
+  claim if result is some(found) { found.name == name and @decorations.has(found) }
+
+  @decorations.first_where(entry => entry.name == name)
+}

@@ -1,0 +1,31 @@
+// Prices an order from a menu. `quote` is the library's entry point.
+import ./menu { Decoration, Menu, Section, Total }
+import ./order { Finger, Order, Request, Side }
+
+pub data Layer { side: Side, finger: Finger, decoration: Decoration }
+
+pub data Quote { layers: List<Layer>, total: Total }
+
+// The order names something that the salon doesn't sell.
+pub data NotOnMenu { section: Section, name: Text }
+
+pub NotOnMenu is Shown {
+  fn text(self) -> Text { "the menu has no {@section.name} \"{@name}\"" }
+}
+
+pub fn quote(menu: Menu, order: Order) -> Quote {
+  if menu.mistake() is some(mistake) { fail mistake }
+  layers = look_up_layers(menu, order.requests(nail => nail.layers))
+  Quote { layers, total: layers.sum(layer => i128(layer.decoration.price)) }
+}
+
+fn look_up_layers(menu: Menu, requests: [Request]) -> List<Layer> {
+  var layers = List<Layer>()
+  for request in requests {
+    decoration = menu.decoration(request.name)
+      else fail NotOnMenu { section: :decoration, name: request.name }
+    layers.push(Layer { side: request.side, finger: request.finger, decoration })
+  }
+
+  layers
+}
