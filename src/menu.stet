@@ -11,6 +11,13 @@ pub type Kind = color | painting | stone
 // Something that goes on one nail as one layer.
 pub data Decoration { name: Text, kind: Kind, price: Yen }
 
+// One line of what a set includes, such as "any four paintings or pearls".
+pub data Allowance { count: Size, kinds: List<Kind> = [], decorations: List<Text> = [] }
+
+pub fn Allowance.admits(self, decoration: Decoration) -> Bool {
+  @kinds.has(decoration.kind) or @decorations.has(decoration.name)
+}
+
 pub data Menu { decorations: List<Decoration> }
 
 pub Menu is Json

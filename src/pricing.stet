@@ -1,8 +1,7 @@
 // Prices an order from a menu. `quote` is the library's entry point.
-import ./menu { Decoration, Menu, Section, Total }
-import ./order { Finger, Order, Request, Side }
-
-pub data Layer { side: Side, finger: Finger, decoration: Decoration }
+import ./cover { Layer }
+import ./menu { Menu, Section, Total }
+import ./order { Order, Request }
 
 pub data Quote { layers: List<Layer>, total: Total }
 
@@ -16,7 +15,7 @@ pub NotOnMenu is Shown {
 pub fn quote(menu: Menu, order: Order) -> Quote {
   if menu.mistake() is some(mistake) { fail mistake }
   layers = look_up_layers(menu, order.requests(nail => nail.layers))
-  Quote { layers, total: layers.sum(layer => i128(layer.decoration.price)) }
+  Quote { layers, total: cover.total_charge(layers) }
 }
 
 fn look_up_layers(menu: Menu, requests: [Request]) -> List<Layer> {

@@ -1,3 +1,4 @@
+import ./menu { Decoration }
 import ./order { Hand, Nail }
 
 const salon = Menu {
