@@ -18,19 +18,31 @@ pub fn Allowance.admits(self, decoration: Decoration) -> Bool {
   @kinds.has(decoration.kind) or @decorations.has(decoration.name)
 }
 
-pub data Menu { decorations: List<Decoration> }
+// A fixed price that includes some decorations. Any others are charged on top of it.
+pub data SetMenu {
+  name: Text,
+  price: Yen,
+  includes: List<Allowance>,
+  first_visit_only: Bool = false,
+  max_colors: Size? = none,   // How many different colors the whole design may have.
+  not_with: List<Text> = [],  // Decorations that rule this set out.
+}
+
+pub data Menu { decorations: List<Decoration>, sets: List<SetMenu> = [] }
 
 pub Menu is Json
 
 // The part of the menu in which a name is looked up.
-pub type Section = decoration
+pub type Section = decoration | set
 
-pub type MenuError = listed_twice(Section, Text)
+pub type MenuError = listed_twice(Section, Text) | unknown_in_set(set: Text, decoration: Text)
 
 pub MenuError is Shown {
   fn text(self) -> Text {
     match self {
       :listed_twice(section, name) => "the menu lists the {section.name} \"{name}\" twice"
+      :unknown_in_set(set, decoration) =>
+        "the set \"{set}\" names \"{decoration}\", which isn't among the menu's decorations"
     }
   }
 }
@@ -38,6 +50,18 @@ pub MenuError is Shown {
 // Finds the first thing that would make a price a matter of guessing.
 pub fn Menu.mistake(self) -> MenuError? {
   repeated(:decoration, @decorations.map(entry => entry.name))
+    else repeated(:set, @sets.map(entry => entry.name))
+    else @unknown_in_set()
+}
+
+fn Menu.unknown_in_set(self) -> MenuError? {
+  for set in @sets {
+    for name in set.includes.flat_map(allowance => allowance.decorations) + set.not_with {
+      if @decoration(name) is none { return :unknown_in_set(set.name, name) }
+    }
+  }
+
+  none
 }
 
 fn repeated(section: Section, names: [Text]) -> MenuError? {

@@ -16,7 +16,7 @@ pub data Hand {
   little: Nail = Nail {},
 }
 
-pub data Order { left: Hand = Hand {}, right: Hand = Hand {} }
+pub data Order { left: Hand = Hand {}, right: Hand = Hand {}, first_visit: Bool = false }
 
 pub Order is Json
 

@@ -2,8 +2,9 @@
 import ./cover { Layer }
 import ./menu { Menu, Section, Total }
 import ./order { Order, Request }
+import ./sets { Design, Offer }
 
-pub data Quote { layers: List<Layer>, total: Total }
+pub data Quote { design: Design, offers: List<Offer>, total: Total }
 
 // The order names something that the salon doesn't sell.
 pub data NotOnMenu { section: Section, name: Text }
@@ -15,7 +16,8 @@ pub NotOnMenu is Shown {
 pub fn quote(menu: Menu, order: Order) -> Quote {
   if menu.mistake() is some(mistake) { fail mistake }
   layers = look_up_layers(menu, order.requests(nail => nail.layers))
-  Quote { layers, total: cover.total_charge(layers) }
+  (design, offers) = sets.choose(menu.sets, layers, order.first_visit)
+  Quote { design, offers, total: design.price() }
 }
 
 fn look_up_layers(menu: Menu, requests: [Request]) -> List<Layer> {
