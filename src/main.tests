@@ -15,7 +15,7 @@ fn refusal(exit_code: u8, message: Str) -> CommandResult {
 test "an order is priced" with scenarios {
   with_tool(() => {
     expect run_command("menu -", input: `{"left": {"ring": {"layers": ["nude"]}}}`)
-      == CommandResult { stdout: "500\n" }
+      == CommandResult { stdout: "550\n" }
   })
 }
 

@@ -2,6 +2,9 @@
 import json { Json }
 
 pub type Yen = Int where 0 <= it
+pub type Percent = Int where 0 <= it <= 100
+pub type Minutes = Size
+pub type Period = Minutes where 1 <= it
 
 // A sum of prices. It's wide enough that no menu or order can overflow it.
 pub type Total = i128
@@ -28,12 +31,29 @@ pub data SetMenu {
   not_with: List<Text> = [],  // Decorations that rule this set out.
 }
 
-pub data Menu { decorations: List<Decoration>, sets: List<SetMenu> = [] }
+// A removal, a repair or an extension, for one nail.
+pub data Service { name: Text, price: Yen }
+
+pub data Artist { name: Text, surcharge: Yen }
+
+// Extra time is sold in whole blocks.
+pub data TimeBlock { minutes: Period, price: Yen }
+
+pub data Menu {
+  decorations: List<Decoration>,
+  sets: List<SetMenu> = [],
+  removals: List<Service> = [],
+  repairs: List<Service> = [],
+  extensions: List<Service> = [],
+  artists: List<Artist> = [],
+  extra_time: TimeBlock? = none,
+  tax_percent: Percent = 10,
+}
 
 pub Menu is Json
 
 // The part of the menu in which a name is looked up.
-pub type Section = decoration | set
+pub type Section = decoration | set | removal | repair | extension | artist
 
 pub type MenuError = listed_twice(Section, Text) | unknown_in_set(set: Text, decoration: Text)
 
@@ -51,6 +71,10 @@ pub MenuError is Shown {
 pub fn Menu.mistake(self) -> MenuError? {
   repeated(:decoration, @decorations.map(entry => entry.name))
     else repeated(:set, @sets.map(entry => entry.name))
+    else repeated(:removal, @removals.map(entry => entry.name))
+    else repeated(:repair, @repairs.map(entry => entry.name))
+    else repeated(:extension, @extensions.map(entry => entry.name))
+    else repeated(:artist, @artists.map(entry => entry.name))
     else @unknown_in_set()
 }
 

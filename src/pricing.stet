@@ -1,32 +1,104 @@
 // Prices an order from a menu. `quote` is the library's entry point.
 import ./cover { Layer }
-import ./menu { Menu, Section, Total }
-import ./order { Order, Request }
+import ./menu { Artist, Menu, Minutes, Percent, Section, Service, Total }
+import ./order { Finger, Order, Request, Side }
 import ./sets { Design, Offer }
 
-pub data Quote { design: Design, offers: List<Offer>, total: Total }
+// A removal, a repair or an extension on one nail.
+pub data Care { side: Side, finger: Finger, service: Service }
 
-// The order names something that the salon doesn't sell.
-pub data NotOnMenu { section: Section, name: Text }
+// The whole blocks of time that were bought.
+pub data ExtraTime { minutes: Total = 0, price: Total = 0 }
 
-pub NotOnMenu is Shown {
-  fn text(self) -> Text { "the menu has no {@section.name} \"{@name}\"" }
+// Everything that the customer pays for.
+pub data Bill {
+  design: Design,
+  removals: List<Care>,
+  repairs: List<Care>,
+  extensions: List<Care>,
+  artist: Artist?,
+  extra_time: ExtraTime,
+}
+
+pub data Quote {
+  bill: Bill,
+  offers: List<Offer>,  // One for each of the menu's sets.
+  subtotal: Total,
+  tax: Total,
+  total: Total,  // What the customer pays, with tax.
+}
+
+// The order asks for something that the salon doesn't sell.
+pub type OrderError = not_on_menu(Section, Text) | no_extra_time
+
+pub OrderError is Shown {
+  fn text(self) -> Text {
+    match self {
+      :not_on_menu(section, name) => "the menu has no {section.name} \"{name}\""
+      :no_extra_time => "the menu has no price for extra time"
+    }
+  }
 }
 
 pub fn quote(menu: Menu, order: Order) -> Quote {
   if menu.mistake() is some(mistake) { fail mistake }
-  layers = look_up_layers(menu, order.requests(nail => nail.layers))
+  layers = look_up_layers(menu, order.requests(:layers))
   (design, offers) = sets.choose(menu.sets, layers, order.first_visit)
-  Quote { design, offers, total: design.price() }
+  bill = Bill {
+    design,
+    removals: look_up_care(:removal, menu.removals, order.requests(:removal)),
+    repairs: look_up_care(:repair, menu.repairs, order.requests(:repair)),
+    extensions: look_up_care(:extension, menu.extensions, order.requests(:extension)),
+    artist: look_up_artist(menu, order.artist),
+    extra_time: buy_extra_time(menu, order.extra_minutes),
+  }
+
+  subtotal = bill.subtotal()
+  tax = tax_on(subtotal, menu.tax_percent)
+  Quote { bill, offers, subtotal, tax, total: subtotal + tax }
 }
+
+fn Bill.subtotal(self) -> Total {
+  care = care_price(@removals) + care_price(@repairs) + care_price(@extensions)
+  @design.price() + care + (@artist?.surcharge else 0) + @extra_time.price
+}
+
+fn care_price(care: [Care]) -> Total { care.sum(item => i128(item.service.price)) }
+
+fn tax_on(subtotal: Total, percent: Percent) -> Total { subtotal * percent / 100 }
 
 fn look_up_layers(menu: Menu, requests: [Request]) -> List<Layer> {
   var layers = List<Layer>()
   for request in requests {
-    decoration = menu.decoration(request.name)
-      else fail NotOnMenu { section: :decoration, name: request.name }
+    decoration =
+      menu.decoration(request.name) else fail OrderError.not_on_menu(:decoration, request.name)
     layers.push(Layer { side: request.side, finger: request.finger, decoration })
   }
 
   layers
+}
+
+fn look_up_care(section: Section, services: [Service], requests: [Request]) -> List<Care> {
+  var care = List<Care>()
+  for request in requests {
+    service = services.first_where(entry => entry.name == request.name)
+      else fail OrderError.not_on_menu(section, request.name)
+    care.push(Care { side: request.side, finger: request.finger, service })
+  }
+
+  care
+}
+
+fn look_up_artist(menu: Menu, requested: Text?) -> Artist? {
+  name = try requested
+  artist = menu.artists.first_where(entry => entry.name == name)
+    else fail OrderError.not_on_menu(:artist, name)
+  artist
+}
+
+fn buy_extra_time(menu: Menu, wanted: Minutes) -> ExtraTime {
+  if wanted == 0 { return ExtraTime {} }
+  block = menu.extra_time else fail OrderError.no_extra_time
+  count = i128(wanted.ceil_div(block.minutes))
+  ExtraTime { minutes: count * block.minutes, price: count * block.price }
 }

@@ -1,4 +1,4 @@
-import ./menu { Allowance, Decoration, SetMenu }
+import ./menu { Allowance, Decoration, SetMenu, TimeBlock }
 import ./order { Hand, Nail }
 
 const salon = Menu {
@@ -16,6 +16,11 @@ const salon = Menu {
       includes: [Allowance { count: 10, kinds: [:color] }],
     },
   ],
+  removals: [Service { name: "gel", price: 200 }, Service { name: "acrylic", price: 450 }],
+  repairs: [Service { name: "crack", price: 550 }],
+  extensions: [Service { name: "tip", price: 1000 }],
+  artists: [Artist { name: "Aoi", surcharge: 1500 }],
+  extra_time: TimeBlock { minutes: 15, price: 700 },
 }
 
 fn on_thumb(layers: List<Text>) -> Order { Order { left: Hand { thumb: Nail { layers } } } }
@@ -26,18 +31,15 @@ test "each layer is charged at its own price, on its own finger" {
     right: Hand { thumb: Nail { layers: ["red"] } },
   })
 
-  expect priced.total == 1300
-  expect priced.design.layers.map(
+  expect priced.subtotal == 1300
+  expect priced.bill.design.layers.map(
     layer => "{layer.side.name} {layer.finger.name} {layer.decoration.name}"
   ) == ["left ring nude", "left ring pearl", "left ring pearl", "right thumb red"]
 }
 
 expect quote(salon, Order {}).total == 0
 
-expect quote(salon, on_thumb(["nude", "gold"])) fails NotOnMenu {
-  section: :decoration,
-  name: "gold",
-}
+expect quote(salon, on_thumb(["nude", "gold"])) fails :not_on_menu(:decoration, "gold")
 
 test "a menu with two prices for one name is refused" {
   var twice = salon
@@ -52,8 +54,8 @@ test "a set covers both hands, and the rest is charged on top" {
     right: Hand { ..red, ring: Nail { layers: ["red", "flower"] } },
   })
 
-  expect priced.design.set?.name == "one color"
-  expect priced.total == 4800
+  expect priced.bill.design.set?.name == "one color"
+  expect priced.subtotal == 4800
 }
 
 test "a set that misspells a decoration is refused" {
@@ -62,4 +64,62 @@ test "a set that misspells a decoration is refused" {
   expect quote(misspelled, Order {}) fails :unknown_in_set("one color", "flour")
   misspelled.sets[0].includes[0].decorations.push("perl")
   expect quote(misspelled, Order {}) fails :unknown_in_set("one color", "perl")
+}
+
+const full_visit = Order {
+  left: Hand.all(Nail { layers: ["red"], existing: "gel" }),
+  right: Hand {
+    ..Hand.all(Nail { layers: ["red"] }),
+    index: Nail { layers: ["red"], existing: "acrylic", damage: "crack", extension: "tip" },
+  },
+  artist: "Aoi",
+  extra_minutes: 20,
+}
+
+test "care, extra time and the surcharge are added to the set, and then tax" {
+  priced = quote(salon, full_visit)
+  expect priced.subtotal == 4000 + 5 * 200 + 450 + 550 + 1000 + 1500 + 2 * 700
+  expect priced.tax == 990
+  expect priced.total == 10_890
+}
+
+test "extra time is charged by the started block" {
+  (minutes, price) = each((0, 0), (1, 700), (15, 700), (16, 1400))
+  expect quote(salon, Order { extra_minutes: minutes }).subtotal == price
+}
+
+test "tax is rounded down once, on the whole bill" {
+  odd = Menu { decorations: [Decoration { name: "dot", kind: :stone, price: 19 }] }
+  expect quote(odd, on_thumb(["dot", "dot"])).total == 38 + 3
+  expect quote(Menu { ..odd, tax_percent: 0 }, on_thumb(["dot", "dot"])).total == 38
+}
+
+test "care, an artist or time that the salon doesn't offer is refused" {
+  expect quote(Menu { ..salon, removals: [] }, full_visit) fails :not_on_menu(:removal, "gel")
+  expect quote(Menu { ..salon, repairs: [] }, full_visit) fails :not_on_menu(:repair, "crack")
+  expect quote(Menu { ..salon, extensions: [] }, full_visit) fails :not_on_menu(:extension, "tip")
+  expect quote(Menu { ..salon, artists: [] }, full_visit) fails :not_on_menu(:artist, "Aoi")
+  expect quote(Menu { ..salon, extra_time: none }, full_visit) fails :no_extra_time
+}
+
+test "every section of the menu is checked for a repeated name" {
+  expect Menu { ..salon, sets: salon.sets + salon.sets }.mistake()
+    == :listed_twice(:set, "one color")
+  twice = salon.repairs + salon.repairs
+  expect Menu { ..salon, removals: twice }.mistake() == :listed_twice(:removal, "crack")
+  expect Menu { ..salon, repairs: twice }.mistake() == :listed_twice(:repair, "crack")
+  expect Menu { ..salon, extensions: twice }.mistake() == :listed_twice(:extension, "crack")
+  expect Menu { ..salon, artists: salon.artists + salon.artists }.mistake()
+    == :listed_twice(:artist, "Aoi")
+}
+
+test "the largest prices add up exactly" {
+  dearest = Menu {
+    decorations: [Decoration { name: "gem", kind: :stone, price: Int.max_value() }],
+    extra_time: TimeBlock { minutes: 1, price: Int.max_value() },
+    tax_percent: 100,
+  }
+
+  order = Order { ..on_thumb(["gem", "gem"]), extra_minutes: 1 << 56 }
+  expect quote(dearest, order).total == i128(Int.max_value()) * ((1 << 56) + 2) * 2
 }

@@ -21,7 +21,7 @@ expect_text() {
 echo '{"decorations": [{"name": "nude", "kind": "color", "price": 500}]}' > menu
 echo '{"left": {"ring": {"layers": ["nude"]}}}' > order
 expect_exit 0 "$PROGRAM" menu order
-expect_text out 500
+expect_text out 550
 
 expect_exit 2 "$PROGRAM" menu missing
 expect_text err 'no such file or folder'
