@@ -3,7 +3,7 @@ import random
 import ./menu { Kind }
 
 fn layer_of(name: Str, kind: Kind, price: Yen) -> Layer {
-  Layer { side: :left, finger: :ring, decoration: Decoration { name, kind, price } }
+  Layer { side: :left, finger: :ring, decoration: Decoration { name, kind, price, minutes: 1 } }
 }
 
 const french = layer_of("french", :painting, 300)

@@ -1,7 +1,8 @@
 // These tests run the real main on a simulated machine.
 import server/scenarios { CommandResult, run_command }
 
-const small_menu = `{"decorations": [{"name": "nude", "kind": "color", "price": 500}]}`
+const small_menu =
+  `{"decorations": [{"name": "nude", "kind": "color", "price": 500, "minutes": 3}]}`
 
 fn with_tool(scene: fn()) {
   files = [("menu", small_menu), ("negative", small_menu.replace("500", "-1"))]

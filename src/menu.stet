@@ -6,13 +6,13 @@ pub type Percent = Int where 0 <= it <= 100
 pub type Minutes = Size
 pub type Period = Minutes where 1 <= it
 
-// A sum of prices. It's wide enough that no menu or order can overflow it.
+// A sum of prices or of minutes. It's wide enough that no menu or order can overflow it.
 pub type Total = i128
 
 pub type Kind = color | painting | stone
 
 // Something that goes on one nail as one layer.
-pub data Decoration { name: Text, kind: Kind, price: Yen }
+pub data Decoration { name: Text, kind: Kind, price: Yen, minutes: Minutes }
 
 // One line of what a set includes, such as "any four paintings or pearls".
 pub data Allowance { count: Size, kinds: List<Kind> = [], decorations: List<Text> = [] }
@@ -32,7 +32,7 @@ pub data SetMenu {
 }
 
 // A removal, a repair or an extension, for one nail.
-pub data Service { name: Text, price: Yen }
+pub data Service { name: Text, price: Yen, minutes: Minutes }
 
 pub data Artist { name: Text, surcharge: Yen }
 
@@ -48,6 +48,8 @@ pub data Menu {
   artists: List<Artist> = [],
   extra_time: TimeBlock? = none,
   tax_percent: Percent = 10,
+  base_minutes: Minutes = 0,  // What every visit takes, such as consultation and preparation.
+  slot_minutes: Period = 1,   // Appointments are booked in multiples of this.
 }
 
 pub Menu is Json

@@ -1,6 +1,6 @@
 // Prices an order from a menu. `quote` is the library's entry point.
 import ./cover { Layer }
-import ./menu { Artist, Menu, Minutes, Percent, Section, Service, Total }
+import ./menu { Artist, Menu, Minutes, Percent, Period, Section, Service, Total }
 import ./order { Finger, Order, Request, Side }
 import ./sets { Design, Offer }
 
@@ -25,7 +25,8 @@ pub data Quote {
   offers: List<Offer>,  // One for each of the menu's sets.
   subtotal: Total,
   tax: Total,
-  total: Total,  // What the customer pays, with tax.
+  total: Total,    // What the customer pays, with tax.
+  minutes: Total,  // How long an appointment to book.
 }
 
 // The order asks for something that the salon doesn't sell.
@@ -55,7 +56,8 @@ pub fn quote(menu: Menu, order: Order) -> Quote {
 
   subtotal = bill.subtotal()
   tax = tax_on(subtotal, menu.tax_percent)
-  Quote { bill, offers, subtotal, tax, total: subtotal + tax }
+  minutes = whole_slots(menu.base_minutes + bill.minutes(), menu.slot_minutes)
+  Quote { bill, offers, subtotal, tax, total: subtotal + tax, minutes }
 }
 
 fn Bill.subtotal(self) -> Total {
@@ -66,6 +68,16 @@ fn Bill.subtotal(self) -> Total {
 fn care_price(care: [Care]) -> Total { care.sum(item => i128(item.service.price)) }
 
 fn tax_on(subtotal: Total, percent: Percent) -> Total { subtotal * percent / 100 }
+
+// A layer takes just as long to paint when a set pays for it.
+fn Bill.minutes(self) -> Total {
+  care = care_minutes(@removals) + care_minutes(@repairs) + care_minutes(@extensions)
+  @design.layers.sum(layer => i128(layer.decoration.minutes)) + care + @extra_time.minutes
+}
+
+fn care_minutes(care: [Care]) -> Total { care.sum(item => i128(item.service.minutes)) }
+
+fn whole_slots(minutes: Total, slot: Period) -> Total { (minutes + slot - 1) / slot * slot }
 
 fn look_up_layers(menu: Menu, requests: [Request]) -> List<Layer> {
   var layers = List<Layer>()

@@ -3,11 +3,11 @@ import ./order { Hand, Nail }
 
 const salon = Menu {
   decorations: [
-    Decoration { name: "nude", kind: :color, price: 500 },
-    Decoration { name: "red", kind: :color, price: 600 },
-    Decoration { name: "french", kind: :painting, price: 300 },
-    Decoration { name: "flower", kind: :painting, price: 800 },
-    Decoration { name: "pearl", kind: :stone, price: 100 },
+    Decoration { name: "nude", kind: :color, price: 500, minutes: 3 },
+    Decoration { name: "red", kind: :color, price: 600, minutes: 3 },
+    Decoration { name: "french", kind: :painting, price: 300, minutes: 4 },
+    Decoration { name: "flower", kind: :painting, price: 800, minutes: 12 },
+    Decoration { name: "pearl", kind: :stone, price: 100, minutes: 1 },
   ],
   sets: [
     SetMenu {
@@ -16,11 +16,15 @@ const salon = Menu {
       includes: [Allowance { count: 10, kinds: [:color] }],
     },
   ],
-  removals: [Service { name: "gel", price: 200 }, Service { name: "acrylic", price: 450 }],
-  repairs: [Service { name: "crack", price: 550 }],
-  extensions: [Service { name: "tip", price: 1000 }],
+  removals: [
+    Service { name: "gel", price: 200, minutes: 2 },
+    Service { name: "acrylic", price: 450, minutes: 6 },
+  ],
+  repairs: [Service { name: "crack", price: 550, minutes: 7 }],
+  extensions: [Service { name: "tip", price: 1000, minutes: 11 }],
   artists: [Artist { name: "Aoi", surcharge: 1500 }],
   extra_time: TimeBlock { minutes: 15, price: 700 },
+  base_minutes: 20,
 }
 
 fn on_thumb(layers: List<Text>) -> Order { Order { left: Hand { thumb: Nail { layers } } } }
@@ -43,7 +47,7 @@ expect quote(salon, on_thumb(["nude", "gold"])) fails :not_on_menu(:decoration, 
 
 test "a menu with two prices for one name is refused" {
   var twice = salon
-  twice.decorations.push(Decoration { name: "red", kind: :color, price: 1 })
+  twice.decorations.push(Decoration { name: "red", kind: :color, price: 1, minutes: 3 })
   expect quote(twice, Order {}) fails :listed_twice(:decoration, "red")
 }
 
@@ -89,7 +93,7 @@ test "extra time is charged by the started block" {
 }
 
 test "tax is rounded down once, on the whole bill" {
-  odd = Menu { decorations: [Decoration { name: "dot", kind: :stone, price: 19 }] }
+  odd = Menu { decorations: [Decoration { name: "dot", kind: :stone, price: 19, minutes: 1 }] }
   expect quote(odd, on_thumb(["dot", "dot"])).total == 38 + 3
   expect quote(Menu { ..odd, tax_percent: 0 }, on_thumb(["dot", "dot"])).total == 38
 }
@@ -115,11 +119,23 @@ test "every section of the menu is checked for a repeated name" {
 
 test "the largest prices add up exactly" {
   dearest = Menu {
-    decorations: [Decoration { name: "gem", kind: :stone, price: Int.max_value() }],
+    decorations: [
+      Decoration { name: "gem", kind: :stone, price: Int.max_value(), minutes: 1 << 56 },
+    ],
     extra_time: TimeBlock { minutes: 1, price: Int.max_value() },
     tax_percent: 100,
   }
 
   order = Order { ..on_thumb(["gem", "gem"]), extra_minutes: 1 << 56 }
   expect quote(dearest, order).total == i128(Int.max_value()) * ((1 << 56) + 2) * 2
+}
+
+test "the appointment has time for every layer, all the care and the blocks that were bought" {
+  expect quote(salon, full_visit).minutes == 20 + 10 * 3 + 5 * 2 + 6 + 7 + 11 + 30
+  expect quote(Menu { ..salon, sets: [] }, full_visit).minutes == quote(salon, full_visit).minutes
+}
+
+test "the appointment is rounded up to whole slots" {
+  (base_minutes, booked) = each((0, 0), (1, 15), (15, 15), (16, 30))
+  expect quote(Menu { ..salon, base_minutes, slot_minutes: 15 }, Order {}).minutes == booked
 }

@@ -1,7 +1,7 @@
 import ./menu { Allowance, Decoration, Kind, Yen }
 
 fn layer_of(name: Str, kind: Kind, price: Yen) -> Layer {
-  Layer { side: :left, finger: :ring, decoration: Decoration { name, kind, price } }
+  Layer { side: :left, finger: :ring, decoration: Decoration { name, kind, price, minutes: 1 } }
 }
 
 const red = layer_of("red", :color, 600)

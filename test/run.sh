@@ -18,7 +18,7 @@ expect_text() {
   grep -qF -- "$2" "$1" || { echo "expected '$2' in $1, but got: $(cat "$1")"; exit 1; }
 }
 
-echo '{"decorations": [{"name": "nude", "kind": "color", "price": 500}]}' > menu
+echo '{"decorations": [{"name": "nude", "kind": "color", "price": 500, "minutes": 3}]}' > menu
 echo '{"left": {"ring": {"layers": ["nude"]}}}' > order
 expect_exit 0 "$PROGRAM" menu order
 expect_text out 550
