@@ -1,6 +1,6 @@
 // nailprice MENU ORDER
 //
-// Reads a menu and an order, both in JSON, and prints the price.
+// Reads a menu and an order, both in JSON, and prints a receipt.
 import cli
 import io
 import json { Json }
@@ -8,6 +8,7 @@ import system
 import ./menu { Menu }
 import ./order { Order }
 import ./pricing
+import ./receipt { receipt }
 
 // Prices a manicure from a salon's menu.
 data Options {
@@ -38,7 +39,7 @@ fn run(options: Options) {
   salon = load<Menu>("menu", options.menu.path())
   wanted = load<Order>("order", options.order.path())
   quote = pricing.quote(salon, wanted) catch e { fail Failure { exit_code: 1, message: "{e}" } }
-  io.write_stdout("{quote.total}\n") catch e {
+  io.write_stdout(receipt(quote)) catch e {
     fail Failure { exit_code: 3, message: "the output is incomplete: {e}" }
   }
 }

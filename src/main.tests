@@ -1,22 +1,47 @@
 // These tests run the real main on a simulated machine.
 import server/scenarios { CommandResult, run_command }
 
-const small_menu =
-  `{"decorations": [{"name": "nude", "kind": "color", "price": 500, "minutes": 3}]}`
+const sample_menu: Str = embed "../sample/menu.json"
+const sample_order: Str = embed "../sample/order.json"
+const sample_receipt: Str = embed "../sample/receipt.txt"
 
 fn with_tool(scene: fn()) {
-  files = [("menu", small_menu), ("negative", small_menu.replace("500", "-1"))]
-  scenarios.run(main, autostart: false, files: files.map(x => (x.0, x.1.bytes)), scene)
+  files: List<(Str, Text)> = [
+    ("menu", sample_menu),
+    ("order", sample_order),
+    ("negative", sample_menu.replace("550", "-1")),
+    ("twice", sample_menu.replace("Office", "Trial")),
+    ("misspelled", sample_menu.replace(`["french"]`, `["frensh"]`)),
+    ("plain", `{"decorations": [{"name": "nude", "kind": "color", "price": 500, "minutes": 3}]}`),
+  ]
+
+  scenarios.run(main, autostart: false, files: files.map(file => (file.0, file.1.bytes)), scene)
 }
 
 fn refusal(exit_code: u8, message: Str) -> CommandResult {
   CommandResult { exit_code, stderr: "nailprice: {message}\n" }
 }
 
-test "an order is priced" with scenarios {
+test "the sample order gets the sample receipt" with scenarios {
   with_tool(() => {
-    expect run_command("menu -", input: `{"left": {"ring": {"layers": ["nude"]}}}`)
-      == CommandResult { stdout: "550\n" }
+    expect run_command("menu order") == CommandResult { stdout: sample_receipt }
+  })
+}
+
+test "a menu with no sets gives individual prices" with scenarios {
+  expected = """
+    left ring    nude   ¥500
+
+    Subtotal            ¥500
+    Tax                  ¥50
+    Total               ¥550
+    Appointment        3 min
+
+    """
+
+  with_tool(() => {
+    expect run_command("plain -", input: `{"left": {"ring": {"layers": ["nude"]}}}`)
+      == CommandResult { stdout: expected }
   })
 }
 
@@ -28,6 +53,11 @@ test "what can't be priced is refused, with the reason" with scenarios {
       == refusal(1, `in the order, at left.pinky: line 1: the name at column 11 isn't allowed here`)
     expect run_command("negative -", input: `{}`)
       == refusal(1, `in the menu, at decorations[0].price: must be at least 0`)
+    expect run_command("twice order") == refusal(1, `the menu lists the set "Trial" twice`)
+    expect run_command("misspelled order")
+      == refusal(1, `the set "Office" names "frensh", which isn't among the menu's decorations`)
+    expect run_command("plain -", input: `{"extra_minutes": 1}`)
+      == refusal(1, "the menu has no price for extra time")
     expect run_command("menu x") == refusal(2, `"x": no such file or folder`)
   })
 }

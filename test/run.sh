@@ -18,12 +18,14 @@ expect_text() {
   grep -qF -- "$2" "$1" || { echo "expected '$2' in $1, but got: $(cat "$1")"; exit 1; }
 }
 
-echo '{"decorations": [{"name": "nude", "kind": "color", "price": 500, "minutes": 3}]}' > menu
-echo '{"left": {"ring": {"layers": ["nude"]}}}' > order
-expect_exit 0 "$PROGRAM" menu order
-expect_text out 550
+sample=$(dirname "$0")/../sample
+expect_exit 0 "$PROGRAM" "$sample/menu.json" "$sample/order.json"
+diff "$sample/receipt.txt" out
 
-expect_exit 2 "$PROGRAM" menu missing
+expect_exit 0 "$PROGRAM" "$sample/menu.json" - < "$sample/order.json"
+diff "$sample/receipt.txt" out
+
+expect_exit 2 "$PROGRAM" "$sample/menu.json" missing
 expect_text err 'no such file or folder'
 
 expect_exit 0 "$PROGRAM" --help
