@@ -31,8 +31,10 @@ pub fn best_cover(layers: [Layer], allowances: [Allowance]) -> List<Layer> {
 
 // A cover under construction. Layers and allowances are named by their positions.
 type Search {
-  homes: List<Size?>,         // For each layer, the allowance that covers it.
-  members: List<List<Size>>,  // For each allowance, the layers that it covers.
+  homes: List<Size?>,  // For each layer, the allowance that covers it.
+  // For each allowance, the layers that it covers. Layers of one decoration can make the same
+  // moves, so they're grouped, and the search only tries the last of each group.
+  members: List<Map<Decoration, List<Size>>>,
   // For each allowance, the price of the dearest layer that it had no way to make room for. Once
   // that has happened it can never make room, so later layers pass it by.
   turned_away: List<Yen?>,
@@ -42,7 +44,7 @@ type Search {
 fn run_search(decorations: [Decoration], allowances: [Allowance]) -> Search {
   var search = Search {
     homes: List.filled(decorations.size, none),
-    members: List.filled(allowances.size, []),
+    members: List.filled(allowances.size, Map()),
     turned_away: List.filled(allowances.size, none),
   }
 
@@ -64,12 +66,12 @@ fn Search.place(edit self, layer: Size, decorations: [Decoration], allowances: [
         if @turned_away[at] is not none or arrivals[at] is not none { continue }
         if not allowance.admits(decorations[mover]) { continue }
         arrivals[at] = mover
-        if @members[at].size < allowance.count { return @shift_into(at, arrivals) }
+        if @used(at) < allowance.count { return @shift_into(at, arrivals, decorations) }
         full.push(at)
       }
     }
 
-    movers = full.flat_map(at => @members[at])
+    movers = full.flat_map(at => @members[at].filter_map((_, group) => group.last()))
   }
 
   for at, arrival in arrivals {
@@ -77,13 +79,18 @@ fn Search.place(edit self, layer: Size, decorations: [Decoration], allowances: [
   }
 }
 
+fn Search.used(self, allowance: Size) -> Int {
+  @members[allowance].map((_, group) => group.size).sum()
+}
+
 // Makes a chain's moves, from the allowance that has room back to the layer that had no place.
-fn Search.shift_into(edit self, roomy: Size, arrivals: [Size?]) {
+fn Search.shift_into(edit self, roomy: Size, arrivals: [Size?], decorations: [Decoration]) {
   var target = roomy
   loop {
     mover = arrivals[target] else panic("every allowance in a chain was reached by a layer")
-    @members[target].push(mover)
+    @members[target].get_or_insert(decorations[mover], []).push(mover)
     target = replace(edit @homes[mover], some(target)) else return
-    @members[target].retain(member => member != mover)
+    edit group = @members[target].get(decorations[mover]) else panic("a covered layer is a member")
+    _ = group.pop()
   }
 }
