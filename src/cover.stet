@@ -2,6 +2,7 @@
 //
 // Allowances may overlap, so giving each layer the first one that fits can waste money. With "any
 // one painting" and "one flower", the flower has to leave the first for the French tip.
+import ./certificate
 import ./menu { Allowance, Decoration, Total, Yen }
 import ./order { Finger, Side }
 
@@ -16,14 +17,63 @@ pub fn Layer.charge(self) -> Yen {
   if @covered_by is none { @decoration.price } else { 0 }
 }
 
-pub fn total_charge(layers: [Layer]) -> Total { layers.sum(layer => i128(layer.charge())) }
+pub fn total_charge(layers: [Layer]) -> Total {
+  claim result == owed(layers)
+
+  layers.sum(layer => i128(layer.charge()))
+}
+
+// A covered layer costs nothing, and any other costs its price, once.
+pub spec fn owed(layers: [Layer]) -> Int {
+  layers.sum(layer => if layer.covered_by is none { layer.decoration.price } else { 0 })
+}
+
+// Each covered layer is one that its allowance admits, and no allowance is overdrawn.
+pub spec fn fits(layers: [Layer], allowances: [Allowance]) -> Bool {
+  (every layer in layers {
+    if layer.covered_by is some(at) {
+      at < allowances.size and allowances[at].admits(layer.decoration)
+    }
+  }) and every at in 0..allowances.size { drawn(layers, at) <= allowances[at].count }
+}
+
+pub spec fn drawn(layers: [Layer], allowance: Int) -> Int {
+  layers.count(layer => layer.covered_by is some(at) and at == allowance)
+}
+
+// The same decorations on the same fingers, whoever pays for them.
+pub spec fn same_layers(a: [Layer], b: [Layer]) -> Bool {
+  a.size == b.size and every at in 0..a.size {
+    a[at].side == b[at].side
+      and a[at].finger == b[at].finger
+      and a[at].decoration == b[at].decoration
+  }
+}
+
+// The same decorations, as many times each, on any fingers.
+pub spec fn same_decorations(a: [Layer], b: [Layer]) -> Bool {
+  is_permutation(a.map(layer => layer.decoration), b.map(layer => layer.decoration))
+}
 
 // Returns the same layers, covered so that the least is left to pay.
 pub fn best_cover(layers: [Layer], allowances: [Allowance]) -> List<Layer> {
+  claim same_layers(result, layers) and fits(result, allowances)
+  claim every rival: List<Layer> {
+    if same_decorations(rival, layers) and fits(rival, allowances) { owed(result) <= owed(rival) }
+  }
+
   search = run_search(layers.map(layer => layer.decoration), allowances)
   var covered = List<Layer>()
   for at, layer in layers {
+    invariant same_layers(covered, layers[..at])
+
     covered.push(Layer { ..layer, covered_by: search.homes[at] })
+  }
+
+  prove covered.map(layer => layer.decoration) == layers.map(layer => layer.decoration)
+  rates: List<Yen> = search.turned_away.map(price => price else 0)
+  if not certificate.shows_cheapest(covered, allowances, rates) {
+    panic("the search always finds a cheapest cover")
   }
 
   covered
