@@ -1,11 +1,59 @@
 // Chooses between the menu's sets and individual prices.
-import ./cover { Layer, best_cover, total_charge }
+import ./cover { Layer, best_cover, fits, owed, same_decorations, same_layers, total_charge }
 import ./menu { SetMenu, Total }
 
 // One way to bill the layers: under a set, or at individual prices if there's none.
 pub data Design { set: SetMenu?, layers: List<Layer> }
 
-pub fn Design.price(self) -> Total { i128(@set?.price else 0) + total_charge(@layers) }
+pub fn Design.price(self) -> Total {
+  claim result == cost(self)
+
+  i128(@set?.price else 0) + total_charge(@layers)
+}
+
+pub spec fn cost(design: Design) -> Int {
+  if design.set is some(set) { set.price + owed(design.layers) } else { owed(design.layers) }
+}
+
+// The salon may bill a customer this way.
+pub spec fn is_allowed(design: Design, sets: [SetMenu], is_first_visit: Bool) -> Bool {
+  if design.set is some(set) {
+    sets.has(set)
+      and is_eligible(set, design.layers, is_first_visit)
+      and fits(design.layers, set.includes)
+  } else {
+    every layer in design.layers { layer.covered_by is none }
+  }
+}
+
+// No allowed way to bill the same decorations costs less, and a set wins a tie with no set.
+pub spec fn is_cheapest(design: Design, sets: [SetMenu], is_first_visit: Bool) -> Bool {
+  every rival: Design {
+    if same_decorations(rival.layers, design.layers) and is_allowed(rival, sets, is_first_visit) {
+      beats(design, rival)
+    }
+  }
+}
+
+spec fn beats(design: Design, rival: Design) -> Bool {
+  if design.set is none and rival.set is not none {
+    cost(design) < cost(rival)
+  } else {
+    cost(design) <= cost(rival)
+  }
+}
+
+spec fn is_eligible(set: SetMenu, layers: [Layer], is_first_visit: Bool) -> Bool {
+  (is_first_visit or not set.first_visit_only)
+    and (if set.max_colors is some(most) { colors_in(layers).size() <= most } else { true })
+    and every layer in layers { not set.not_with.has(layer.decoration.name) }
+}
+
+spec fn colors_in(layers: [Layer]) -> SpecSet<Text> {
+  SpecSet.of(
+    layers.filter(layer => layer.decoration.kind == :color).map(layer => layer.decoration.name)
+  )
+}
 
 // Why a customer can't have a set.
 pub type Obstacle = first_visit_only | too_many_colors(allowed: Size) | not_with(Text)
@@ -15,6 +63,8 @@ pub data Offer { set: Text, outcome: Outcome }
 pub type Outcome = priced(Total) | ineligible(Obstacle)
 
 pub fn obstacle(set: SetMenu, layers: [Layer], is_first_visit: Bool) -> Obstacle? {
+  claim (result is none) == is_eligible(set, layers, is_first_visit)
+
   if set.first_visit_only and not is_first_visit { return :first_visit_only }
   if set.max_colors is some(allowed) and color_count(layers) > allowed {
     return :too_many_colors(allowed)
@@ -25,6 +75,8 @@ pub fn obstacle(set: SetMenu, layers: [Layer], is_first_visit: Bool) -> Obstacle
 }
 
 fn color_count(layers: [Layer]) -> Size {
+  claim result == colors_in(layers).size()
+
   colors = layers.filter(layer => layer.decoration.kind == :color)
   Set.of(colors.map(layer => layer.decoration.name)).size
 }
@@ -32,18 +84,83 @@ fn color_count(layers: [Layer]) -> Size {
 // Returns the cheapest way to bill the layers, and an offer for each set. A set wins a tie with
 // individual prices, and the earlier set wins a tie with a later one.
 pub fn choose(sets: [SetMenu], layers: [Layer], is_first_visit: Bool) -> (Design, List<Offer>) {
+  proved require every layer in layers { layer.covered_by is none }
+  claim same_layers(result.0.layers, layers)
+  claim is_allowed(result.0, sets, is_first_visit) and is_cheapest(result.0, sets, is_first_visit)
+
   var best = Design { set: none, layers }, offers = List<Offer>()
-  for set in sets {
+  proof individual_prices_are_fixed(layers)
+  for at, set in sets {
+    invariant same_layers(best.layers, layers) and is_allowed(best, sets, is_first_visit)
+    invariant every rival: Design {
+      if same_decorations(rival.layers, layers) and is_allowed(rival, sets[..at], is_first_visit) {
+        beats(best, rival)
+      }
+    }
+
+    prove every rival: Design {
+      if same_decorations(rival.layers, layers) {
+        is_eligible(set, rival.layers, is_first_visit) == is_eligible(set, layers, is_first_visit)
+      }
+    } by {
+      eligibility_ignores_fingers(set, rival.layers, layers, is_first_visit)
+    }
+
     if obstacle(set, layers, is_first_visit) is some(reason) {
       offers.push(Offer { set: set.name, outcome: :ineligible(reason) })
       continue
     }
 
     design = Design { set, layers: best_cover(layers, set.includes) }
+    proof same_layers_have_same_decorations(design.layers, layers)
+    proof eligibility_ignores_fingers(set, design.layers, layers, is_first_visit)
     price = design.price()
     offers.push(Offer { set: set.name, outcome: :priced(price) })
     if price < best.price() or (price == best.price() and best.set is none) { best = design }
   }
 
+  proof same_layers_have_same_decorations(best.layers, layers)
   (best, offers)
+}
+
+proof fn same_layers_have_same_decorations(a: [Layer], b: [Layer]) {
+  require same_layers(a, b)
+  claim a.map(layer => layer.decoration) == b.map(layer => layer.decoration)
+}
+
+proof fn individual_prices_are_fixed(layers: [Layer]) {
+  require every layer in layers { layer.covered_by is none }
+  claim every rival: Design {
+    if same_decorations(rival.layers, layers)
+        and (every layer in rival.layers { layer.covered_by is none }) {
+      owed(rival.layers) == owed(layers)
+    }
+  } by {
+    permutation_sum(
+      rival.layers.map(layer => layer.decoration),
+      layers.map(layer => layer.decoration),
+      decoration => decoration.price,
+    )
+  }
+}
+
+proof fn eligibility_ignores_fingers(set: SetMenu, a: [Layer], b: [Layer], is_first_visit: Bool) {
+  require same_decorations(a, b)
+  claim is_eligible(set, a, is_first_visit) == is_eligible(set, b, is_first_visit)
+
+  permutation_has_same_items(a.map(layer => layer.decoration), b.map(layer => layer.decoration))
+  has_no_more_colors(a, b)
+  has_no_more_colors(b, a)
+}
+
+proof fn has_no_more_colors(a: [Layer], b: [Layer]) {
+  require every layer in a {
+    any other in b { other.decoration == layer.decoration }
+  }
+
+  claim colors_in(a).size() <= colors_in(b).size()
+
+  prove every name in colors_in(a).keys() { colors_in(b).has(name) }
+
+  pigeonhole(colors_in(a).keys(), name => name, colors_in(b).keys())
 }
