@@ -71,6 +71,8 @@ pub MenuError is Shown {
 
 // Finds the first thing that would make a price a matter of guessing.
 pub fn Menu.mistake(self) -> MenuError? {
+  claim (result is none) == @is_sound()
+
   repeated(:decoration, @decorations.map(entry => entry.name))
     else repeated(:set, @sets.map(entry => entry.name))
     else repeated(:removal, @removals.map(entry => entry.name))
@@ -80,7 +82,29 @@ pub fn Menu.mistake(self) -> MenuError? {
     else @unknown_in_set()
 }
 
+pub spec fn Menu.is_sound(self) -> Bool {
+  @decorations.all_distinct(entry => entry.name)
+    and @sets.all_distinct(entry => entry.name)
+    and @removals.all_distinct(entry => entry.name)
+    and @repairs.all_distinct(entry => entry.name)
+    and @extensions.all_distinct(entry => entry.name)
+    and @artists.all_distinct(entry => entry.name)
+    and every set in @sets { @sells_all_of(set) }
+}
+
+pub spec fn Menu.sells(self, name: Text) -> Bool {
+  any entry in @decorations { entry.name == name }
+}
+
+spec fn Menu.sells_all_of(self, set: SetMenu) -> Bool {
+  (every name in set.not_with { @sells(name) }) and every allowance in set.includes {
+    every name in allowance.decorations { @sells(name) }
+  }
+}
+
 fn Menu.unknown_in_set(self) -> MenuError? {
+  claim (result is none) == every set in @sets { @sells_all_of(set) }
+
   for set in @sets {
     for name in set.includes.flat_map(allowance => allowance.decorations) + set.not_with {
       if @decoration(name) is none { return :unknown_in_set(set.name, name) }
@@ -91,8 +115,13 @@ fn Menu.unknown_in_set(self) -> MenuError? {
 }
 
 fn repeated(section: Section, names: [Text]) -> MenuError? {
+  claim (result is none) == names.all_distinct(name => name)
+
   var seen = Set<Text>()
-  for name in names {
+  for at, name in names {
+    invariant every other: Text { seen.has(other) == names[..at].has(other) }
+    invariant names[..at].all_distinct(other => other)
+
     if seen.has(name) { return :listed_twice(section, name) }
     seen.add(name)
   }

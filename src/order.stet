@@ -42,7 +42,9 @@ pub data Request { side: Side, finger: Finger, name: Text }
 
 pub type Work = layers | removal | repair | extension
 
-pub fn Nail.names(self, work: Work) -> List<Text> {
+fn Nail.names(self, work: Work) -> List<Text> {
+  claim result == @wanted(work)
+
   name = match work {
     :layers => return @layers
     :removal => @existing
@@ -55,10 +57,20 @@ pub fn Nail.names(self, work: Work) -> List<Text> {
 
 // Lists one kind of work, from the left thumb to the right little finger.
 pub fn Order.requests(self, work: Work) -> List<Request> {
+  claim result.map(request => request.name) == @wanted(work)
+  claim every side: Side, finger: Finger {
+    names_at(result, side, finger) == @nail(side, finger).wanted(work)
+  }
+
   @left.requests(:left, work) + @right.requests(:right, work)
 }
 
 fn Hand.requests(self, side: Side, work: Work) -> List<Request> {
+  claim result.map(request => request.name) == @wanted(work)
+  claim every other: Side, finger: Finger {
+    names_at(result, other, finger) == if other == side { @nail(finger).wanted(work) } else { [] }
+  }
+
   @thumb.requests(side, :thumb, work)
     + @index.requests(side, :index, work)
     + @middle.requests(side, :middle, work)
@@ -67,5 +79,50 @@ fn Hand.requests(self, side: Side, work: Work) -> List<Request> {
 }
 
 fn Nail.requests(self, side: Side, finger: Finger, work: Work) -> List<Request> {
+  claim result.map(request => request.name) == @wanted(work)
+  claim every other_side: Side, other_finger: Finger {
+    names_at(result, other_side, other_finger)
+      == if other_side == side and other_finger == finger { @wanted(work) } else { [] }
+  }
+
   @names(work).map(name => Request { side, finger, name })
+}
+
+pub spec fn Order.nail(self, side: Side, finger: Finger) -> Nail {
+  if side == :left { @left.nail(finger) } else { @right.nail(finger) }
+}
+
+spec fn Hand.nail(self, finger: Finger) -> Nail {
+  match finger {
+    :thumb => @thumb
+    :index => @index
+    :middle => @middle
+    :ring => @ring
+    :little => @little
+  }
+}
+
+pub spec fn Nail.wanted(self, work: Work) -> [Text] {
+  match work {
+    :layers => @layers
+    :removal => if @existing is some(name) { [name] } else { [] }
+    :repair => if @damage is some(name) { [name] } else { [] }
+    :extension => if @extension is some(name) { [name] } else { [] }
+  }
+}
+
+pub spec fn Hand.wanted(self, work: Work) -> [Text] {
+  @thumb.wanted(work)
+    + @index.wanted(work)
+    + @middle.wanted(work)
+    + @ring.wanted(work)
+    + @little.wanted(work)
+}
+
+pub spec fn Order.wanted(self, work: Work) -> [Text] { @left.wanted(work) + @right.wanted(work) }
+
+pub spec fn names_at(requests: [Request], side: Side, finger: Finger) -> [Text] {
+  requests
+    .filter(request => request.side == side and request.finger == finger)
+    .map(request => request.name)
 }

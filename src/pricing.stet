@@ -2,7 +2,8 @@
 import ./cover { Layer }
 import ./menu { Artist, Menu, Minutes, Percent, Period, Section, Service, Total }
 import ./order { Finger, Order, Request, Side }
-import ./sets { Design, Offer }
+import ./rules
+import ./sets { Design, Offer, cost, is_allowed, is_cheapest }
 
 // A removal, a repair or an extension on one nail.
 pub data Care { side: Side, finger: Finger, service: Service }
@@ -42,9 +43,41 @@ pub OrderError is Shown {
 }
 
 pub fn quote(menu: Menu, order: Order) -> Quote {
+  claim succeeds == (menu.is_sound() and rules.sells_everything(menu, order))
+  claim if succeeds {
+    rules.lists_every_layer(result.bill.design.layers, menu, order)
+  }
+
+  claim if succeeds { is_allowed(result.bill.design, menu.sets, order.first_visit) }
+  claim if succeeds {
+    is_cheapest(result.bill.design, menu.sets, order.first_visit)
+  }
+
+  claim if succeeds {
+    result.subtotal == cost(result.bill.design) + rules.price_of_extras(menu, order)
+  }
+
+  claim if succeeds {
+    result.total == result.subtotal * (100 + menu.tax_percent) / 100
+  }
+
+  claim if succeeds { result.total == result.subtotal + result.tax }
+  claim if succeeds { rules.is_booked_for(result.minutes, menu, order) }
+
   if menu.mistake() is some(mistake) { fail mistake }
   layers = look_up_layers(menu, order.requests(:layers))
   (design, offers) = sets.choose(menu.sets, layers, order.first_visit)
+  prove rules.requests_for(design.layers) == rules.requests_for(layers)
+  prove rules.lists_every_layer(design.layers, menu, order)
+  prove design.layers.sum(layer => layer.decoration.minutes)
+      == order.wanted(:layers).sum(name => menu.decoration(name)?.minutes else 0) by {
+    sum_same(
+      design.layers,
+      layer => layer.decoration.minutes,
+      layer => menu.decoration(layer.decoration.name)?.minutes else 0,
+    )
+  }
+
   bill = Bill {
     design,
     removals: look_up_care(:removal, menu.removals, order.requests(:removal)),
@@ -80,6 +113,15 @@ fn care_minutes(care: [Care]) -> Total { care.sum(item => i128(item.service.minu
 fn whole_slots(minutes: Total, slot: Period) -> Total { (minutes + slot - 1) / slot * slot }
 
 fn look_up_layers(menu: Menu, requests: [Request]) -> List<Layer> {
+  claim succeeds == every request in requests { menu.sells(request.name) }
+  claim if succeeds {
+    rules.requests_for(result) == requests and rules.are_from_menu(result, menu)
+  }
+
+  claim if succeeds {
+    every layer in result { layer.covered_by is none }
+  }
+
   var layers = List<Layer>()
   for request in requests {
     decoration =
@@ -91,6 +133,16 @@ fn look_up_layers(menu: Menu, requests: [Request]) -> List<Layer> {
 }
 
 fn look_up_care(section: Section, services: [Service], requests: [Request]) -> List<Care> {
+  spec names = requests.map(request => request.name)
+  claim succeeds == rules.offers_all(services, names)
+  claim if succeeds {
+    result.sum(item => item.service.price) == rules.price_of(services, names)
+  }
+
+  claim if succeeds {
+    result.sum(item => item.service.minutes) == rules.minutes_of(services, names)
+  }
+
   var care = List<Care>()
   for request in requests {
     service = services.first_where(entry => entry.name == request.name)

@@ -1,0 +1,81 @@
+// The terms in which `pricing.quote` makes its promises. They're worked out from the menu and the
+// order alone, and none of this is built into the program.
+import ./cover { Layer }
+import ./menu { Menu, Service }
+import ./order { Finger, Order, Request, Side, names_at }
+
+pub spec fn sells_everything(menu: Menu, order: Order) -> Bool {
+  (every name in order.wanted(:layers) { menu.sells(name) })
+    and offers_all(menu.removals, order.wanted(:removal))
+    and offers_all(menu.repairs, order.wanted(:repair))
+    and offers_all(menu.extensions, order.wanted(:extension))
+    and (order.artist is none or any artist in menu.artists { order.artist == some(artist.name) })
+    and (order.extra_minutes == 0 or menu.extra_time is not none)
+}
+
+pub spec fn offers_all(services: [Service], names: [Text]) -> Bool {
+  every name in names {
+    any service in services { service.name == name }
+  }
+}
+
+// The bill has each nail's layers, once each and in order, as the menu describes them.
+pub spec fn lists_every_layer(layers: [Layer], menu: Menu, order: Order) -> Bool {
+  layers.map(layer => layer.decoration.name) == order.wanted(:layers)
+    and are_from_menu(layers, menu)
+    and every side: Side, finger: Finger {
+      names_at(requests_for(layers), side, finger) == order.nail(side, finger).layers
+    }
+}
+
+pub spec fn are_from_menu(layers: [Layer], menu: Menu) -> Bool {
+  every layer in layers {
+    menu.decoration(layer.decoration.name) == some(layer.decoration)
+  }
+}
+
+pub spec fn requests_for(layers: [Layer]) -> [Request] {
+  layers.map(layer => Request {
+    side: layer.side,
+    finger: layer.finger,
+    name: layer.decoration.name,
+  })
+}
+
+// All that's added to the design's price, before tax.
+pub spec fn price_of_extras(menu: Menu, order: Order) -> Int {
+  price_of(menu.removals, order.wanted(:removal))
+    + price_of(menu.repairs, order.wanted(:repair))
+    + price_of(menu.extensions, order.wanted(:extension))
+    + (menu.artists.first_where(artist => order.artist == some(artist.name))?.surcharge else 0)
+    + blocks(menu, order) * (menu.extra_time?.price else 0)
+}
+
+pub spec fn price_of(services: [Service], names: [Text]) -> Int {
+  names.sum(name => services.first_where(service => service.name == name)?.price else 0)
+}
+
+pub spec fn minutes_of(services: [Service], names: [Text]) -> Int {
+  names.sum(name => services.first_where(service => service.name == name)?.minutes else 0)
+}
+
+// The fewest blocks that hold the extra time.
+spec fn blocks(menu: Menu, order: Order) -> Int {
+  block = menu.extra_time else return 0
+  (order.extra_minutes + block.minutes - 1) / block.minutes
+}
+
+pub spec fn minutes_of_work(menu: Menu, order: Order) -> Int {
+  menu.base_minutes
+    + order.wanted(:layers).sum(name => menu.decoration(name)?.minutes else 0)
+    + minutes_of(menu.removals, order.wanted(:removal))
+    + minutes_of(menu.repairs, order.wanted(:repair))
+    + minutes_of(menu.extensions, order.wanted(:extension))
+    + blocks(menu, order) * (menu.extra_time?.minutes else 0)
+}
+
+// The appointment is the fewest whole slots that hold all the work.
+pub spec fn is_booked_for(minutes: Int, menu: Menu, order: Order) -> Bool {
+  work = minutes_of_work(menu, order)
+  work <= minutes < work + menu.slot_minutes and minutes % menu.slot_minutes == 0
+}
