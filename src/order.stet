@@ -35,7 +35,11 @@ pub fn Hand.all(nail: Nail) -> Hand {
   Hand { thumb: nail, index: nail, middle: nail, ring: nail, little: nail }
 }
 
-pub fn Order.with_hands_swapped(self) -> Order { Order { ..self, left: @right, right: @left } }
+pub fn Order.with_hands_swapped(self) -> Order {
+  claim result.left == @right and result.right == @left
+
+  Order { ..self, left: @right, right: @left }
+}
 
 // One thing to do to one nail.
 pub data Request { side: Side, finger: Finger, name: Text }
