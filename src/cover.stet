@@ -19,6 +19,7 @@ pub fn Layer.charge(self) -> Yen {
 
 pub fn total_charge(layers: [Layer]) -> Total {
   claim result == owed(layers)
+  claim 0 <= result <= 1 << 111
 
   layers.sum(layer => i128(layer.charge()))
 }

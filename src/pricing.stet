@@ -1,4 +1,6 @@
 // Prices an order from a menu. `quote` is the library's entry point.
+must only panic explicitly
+
 import ./cover { Layer }
 import ./menu { Artist, Menu, Minutes, Percent, Period, Section, Service, Total }
 import ./order { Finger, Order, Request, Side }
@@ -10,6 +12,7 @@ pub data Care { side: Side, finger: Finger, service: Service }
 
 // The whole blocks of time that were bought.
 pub data ExtraTime { minutes: Total = 0, price: Total = 0 }
+  where 0 <= minutes <= 1 << 57 and 0 <= price <= 1 << 119  // All that Minutes and Yen allow.
 
 // Everything that the customer pays for.
 pub data Bill {
@@ -94,13 +97,23 @@ pub fn quote(menu: Menu, order: Order) -> Quote {
 }
 
 fn Bill.subtotal(self) -> Total {
+  claim 0 <= result <= 1 << 120
+
   care = care_price(@removals) + care_price(@repairs) + care_price(@extensions)
   @design.price() + care + (@artist?.surcharge else 0) + @extra_time.price
 }
 
-fn care_price(care: [Care]) -> Total { care.sum(item => i128(item.service.price)) }
+fn care_price(care: [Care]) -> Total {
+  claim 0 <= result <= 1 << 111
 
-fn tax_on(subtotal: Total, percent: Percent) -> Total { subtotal * percent / 100 }
+  care.sum(item => i128(item.service.price))
+}
+
+fn tax_on(subtotal: Total, percent: Percent) -> Total {
+  require 0 <= subtotal <= 1 << 120
+
+  subtotal * percent / 100
+}
 
 // A layer takes just as long to paint when a set pays for it.
 fn Bill.minutes(self) -> Total {
@@ -108,7 +121,11 @@ fn Bill.minutes(self) -> Total {
   @design.layers.sum(layer => i128(layer.decoration.minutes)) + care + @extra_time.minutes
 }
 
-fn care_minutes(care: [Care]) -> Total { care.sum(item => i128(item.service.minutes)) }
+fn care_minutes(care: [Care]) -> Total {
+  claim 0 <= result <= 1 << 111
+
+  care.sum(item => i128(item.service.minutes))
+}
 
 fn whole_slots(minutes: Total, slot: Period) -> Total { (minutes + slot - 1) / slot * slot }
 

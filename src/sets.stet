@@ -1,4 +1,6 @@
 // Chooses between the menu's sets and individual prices.
+must only panic explicitly
+
 import ./cover { Layer, best_cover, fits, owed, same_decorations, same_layers, total_charge }
 import ./menu { SetMenu, Total }
 
