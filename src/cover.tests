@@ -62,7 +62,8 @@ test "the cover is as cheap as the best that trying everything finds" {
     admitted = room.map(_ => arrays.map([0; 4], _ => rng.below(2) == 0))
     allowances = List.filled_by(room.size, at => Allowance {
       count: room[at],
-      decorations: [0, 1, 2, 3].filter(name => admitted[at][name]).map(name => "{name}"),
+      decorations: [0, 1, 2, 3].filter(name => admitted[at][name]).map(name => "{name}")
+        + ["unused"],
     })
 
     covered = best_cover(names.map(name => layer_of("{name}", :stone, prices[name])), allowances)

@@ -12,6 +12,7 @@ fn with_tool(scene: fn()) {
     ("negative", sample_menu.replace("550", "-1")),
     ("twice", sample_menu.replace("Office", "Trial")),
     ("misspelled", sample_menu.replace(`["french"]`, `["frensh"]`)),
+    ("vague", sample_menu.replace(`, "decorations": ["french"]`, "")),
     ("plain", `{"decorations": [{"name": "nude", "kind": "color", "price": 500, "minutes": 3}]}`),
   ]
 
@@ -53,6 +54,8 @@ test "what can't be priced is refused, with the reason" with scenarios {
       == refusal(1, `in the order, at left.pinky: line 1: the name at column 11 isn't allowed here`)
     expect run_command("negative -", input: `{}`)
       == refusal(1, `in the menu, at decorations[0].price: must be at least 0`)
+    expect run_command("vague order")
+      == refusal(1, "in the menu, at sets[2].includes[1]: must list kinds or decorations")
     expect run_command("twice order") == refusal(1, `the menu lists the set "Trial" twice`)
     expect run_command("misspelled order")
       == refusal(1, `the set "Office" names "frensh", which isn't among the menu's decorations`)

@@ -16,6 +16,7 @@ pub data Decoration { name: Text, kind: Kind, price: Yen, minutes: Minutes }
 
 // One line of what a set includes, such as "any four paintings or pearls".
 pub data Allowance { count: Size, kinds: List<Kind> = [], decorations: List<Text> = [] }
+  where kinds.size > 0 or decorations.size > 0, "must list kinds or decorations"
 
 pub fn Allowance.admits(self, decoration: Decoration) -> Bool {
   @kinds.has(decoration.kind) or @decorations.has(decoration.name)

@@ -27,7 +27,7 @@ fn random_set(edit rng: Rng, name: Str) -> SetMenu {
     includes: List.filled_by(rng.below(4), _ => Allowance {
       count: rng.below(4),
       kinds: Kind.all.filter(_ => rng.below(4) == 0),
-      decorations: some_names(edit rng, 3),
+      decorations: some_names(edit rng, 4) + [names[rng.below(5)]],
     }),
     first_visit_only: rng.below(4) == 0,
     max_colors: if rng.below(3) == 0 { rng.below(3) } else { none },
