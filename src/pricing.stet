@@ -1,7 +1,7 @@
 // Prices an order from a menu. `quote` is the library's entry point.
 must only panic explicitly
 
-import ./cover { Layer }
+import ./cover { Layer, owed }
 import ./menu { Artist, Menu, Minutes, Percent, Period, Section, Service, Total }
 import ./order { Finger, Order, Request, Side }
 import ./rules
@@ -67,8 +67,21 @@ pub fn quote(menu: Menu, order: Order) -> Quote {
   claim if succeeds { result.total == result.subtotal + result.tax }
   claim if succeeds { rules.is_booked_for(result.minutes, menu, order) }
 
+  // Whatever the sets say, the salon never pays the customer, and a set never costs extra.
+  claim if succeeds {
+    0 <= cost(result.bill.design) <= rules.list_price(menu, order)
+  }
+
   if menu.mistake() is some(mistake) { fail mistake }
   layers = look_up_layers(menu, order.requests(:layers))
+  prove owed(layers) == rules.list_price(menu, order) by {
+    sum_same(
+      layers,
+      layer => if layer.covered_by is none { layer.decoration.price } else { 0 },
+      layer => menu.decoration(layer.decoration.name)?.price else 0,
+    )
+  }
+
   (design, offers) = sets.choose(menu.sets, layers, order.first_visit)
   prove rules.requests_for(design.layers) == rules.requests_for(layers)
   prove rules.lists_every_layer(design.layers, menu, order)

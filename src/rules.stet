@@ -42,6 +42,11 @@ pub spec fn requests_for(layers: [Layer]) -> [Request] {
   })
 }
 
+// The design at individual prices.
+pub spec fn list_price(menu: Menu, order: Order) -> Int {
+  order.wanted(:layers).sum(name => menu.decoration(name)?.price else 0)
+}
+
 // All that's added to the design's price, before tax.
 pub spec fn price_of_extras(menu: Menu, order: Order) -> Int {
   price_of(menu.removals, order.wanted(:removal))

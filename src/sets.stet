@@ -87,13 +87,14 @@ fn color_count(layers: [Layer]) -> Size {
 // individual prices, and the earlier set wins a tie with a later one.
 pub fn choose(sets: [SetMenu], layers: [Layer], is_first_visit: Bool) -> (Design, List<Offer>) {
   proved require every layer in layers { layer.covered_by is none }
-  claim same_layers(result.0.layers, layers)
+  claim same_layers(result.0.layers, layers) and cost(result.0) <= owed(layers)
   claim is_allowed(result.0, sets, is_first_visit) and is_cheapest(result.0, sets, is_first_visit)
 
   var best = Design { set: none, layers }, offers = List<Offer>()
   proof individual_prices_are_fixed(layers)
   for at, set in sets {
     invariant same_layers(best.layers, layers) and is_allowed(best, sets, is_first_visit)
+    invariant cost(best) <= owed(layers)
     invariant every rival: Design {
       if same_decorations(rival.layers, layers) and is_allowed(rival, sets[..at], is_first_visit) {
         beats(best, rival)
