@@ -31,10 +31,6 @@ pub fn shows_cheapest(layers: [Layer], allowances: [Allowance], rates: [Yen]) ->
   }
 
   for at, allowance in allowances {
-    invariant every earlier in 0..at {
-      is_used_well(layers, earlier, allowances[earlier], rates[earlier])
-    }
-
     used = layers.count(layer => layer.covered_by is some(home) and home == at)
     if used > allowance.count or (used < allowance.count and rates[at] > 0) { return false }
   }
@@ -48,8 +44,6 @@ fn cheapest_option(decoration: Decoration, allowances: [Allowance], rates: [Yen]
 
   var least = decoration.price
   for at, allowance in allowances {
-    invariant least == least_outlay(decoration, allowances, rates, at)
-
     if allowance.admits(decoration) { least = min(least, rates[at]) }
   }
 

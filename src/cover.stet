@@ -66,8 +66,6 @@ pub fn best_cover(layers: [Layer], allowances: [Allowance]) -> List<Layer> {
   search = run_search(layers.map(layer => layer.decoration), allowances)
   var covered = List<Layer>()
   for at, layer in layers {
-    invariant same_layers(covered, layers[..at])
-
     covered.push(Layer { ..layer, covered_by: search.homes[at] })
   }
 

@@ -121,7 +121,6 @@ fn repeated(section: Section, names: [Text]) -> MenuError? {
   var seen = Set<Text>()
   for at, name in names {
     invariant every other: Text { seen.has(other) == names[..at].has(other) }
-    invariant names[..at].all_distinct(other => other)
 
     if seen.has(name) { return :listed_twice(section, name) }
     seen.add(name)

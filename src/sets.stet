@@ -93,8 +93,6 @@ pub fn choose(sets: [SetMenu], layers: [Layer], is_first_visit: Bool) -> (Design
   var best = Design { set: none, layers }, offers = List<Offer>()
   proof individual_prices_are_fixed(layers)
   for at, set in sets {
-    invariant same_layers(best.layers, layers) and is_allowed(best, sets, is_first_visit)
-    invariant cost(best) <= owed(layers)
     invariant every rival: Design {
       if same_decorations(rival.layers, layers) and is_allowed(rival, sets[..at], is_first_visit) {
         beats(best, rival)
@@ -116,13 +114,11 @@ pub fn choose(sets: [SetMenu], layers: [Layer], is_first_visit: Bool) -> (Design
 
     design = Design { set, layers: best_cover(layers, set.includes) }
     proof same_layers_have_same_decorations(design.layers, layers)
-    proof eligibility_ignores_fingers(set, design.layers, layers, is_first_visit)
     price = design.price()
     offers.push(Offer { set: set.name, outcome: :priced(price) })
     if price < best.price() or (price == best.price() and best.set is none) { best = design }
   }
 
-  proof same_layers_have_same_decorations(best.layers, layers)
   (best, offers)
 }
 
@@ -151,7 +147,6 @@ proof fn eligibility_ignores_fingers(set: SetMenu, a: [Layer], b: [Layer], is_fi
   require same_decorations(a, b)
   claim is_eligible(set, a, is_first_visit) == is_eligible(set, b, is_first_visit)
 
-  permutation_has_same_items(a.map(layer => layer.decoration), b.map(layer => layer.decoration))
   has_no_more_colors(a, b)
   has_no_more_colors(b, a)
 }

@@ -41,10 +41,10 @@ proof fn decorations_are_the_same(
   spec right = order.right.wanted(:layers).size
   spec first = a.map(layer => layer.decoration)
   spec second = b.map(layer => layer.decoration)
-  prove every at in 0..left { a[at].decoration.name == b[right + at].decoration.name }
-  prove every at in 0..right { a[left + at].decoration.name == b[at].decoration.name }
   prove first[..left] == second[right..]
   prove first[left..] == second[..right]
   prove first == first[..left] + first[left..]
+
+  // So the two lists have the same two parts, in opposite orders.
   prove second == first[left..] + first[..left]
 }
