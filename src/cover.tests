@@ -1,4 +1,3 @@
-import arrays
 import random
 import ./menu { Kind }
 
@@ -40,7 +39,7 @@ expect homes([pearl], []) == [none]
 expect homes([], [one_of(["pearl"])]).is_empty()
 
 // Tries every way to pay for each layer. `room` is what's left of each allowance.
-fn least_by_trying_all(names: [Size], prices: [Int], admitted: [[Bool; 4]], room: [Int]) -> Int {
+fn least_by_trying_all(names: [Size], prices: [Int], admitted: [List<Bool>], room: [Int]) -> Int {
   name = names.first() else return 0
   var least = prices[name] + least_by_trying_all(names[1..], prices, admitted, room)
   for at in 0..room.size {
@@ -59,7 +58,7 @@ test "the cover is as cheap as the best that trying everything finds" {
     prices = List.filled_by(4, _ => rng.below(5))
     names: List<Size> = List.filled_by(rng.below(8), _ => rng.below(4))
     room = List.filled_by(rng.below(5), _ => rng.below(3))
-    admitted = room.map(_ => arrays.map([0; 4], _ => rng.below(2) == 0))
+    admitted = room.map(_ => List.filled_by(4, _ => rng.below(2) == 0))
     allowances = List.filled_by(room.size, at => Allowance {
       count: room[at],
       decorations: [0, 1, 2, 3].filter(name => admitted[at][name]).map(name => "{name}")
