@@ -20,3 +20,14 @@
    once, plus tax.
 6. The appointment is long enough for all the work, however it's billed.
 7. Nothing that's missing from the menu is priced by a guess or left out: the order is refused.
+
+## Other rules
+- A set wins a tie with individual prices, and the earlier set on the menu wins a tie with a later one.
+- An order gets at most one set, for both hands. What it doesn't use of an allowance is lost.
+- Of equally priced layers, the earlier is covered first, from the left thumb to the right little finger.
+- A set never covers removal, repairs or extensions.
+- `max_colors` counts the different decorations of kind `color` on both hands, covered or not.
+- Extra time is charged by the started block, and the whole block is added to the appointment.
+- Layers may be stacked in any order, and repeated.
+- Names have to match exactly, in case and in character width.
+- An unknown field in the JSON is refused, and so is an allowance that lists no kinds or decorations.

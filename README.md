@@ -1,3 +1,88 @@
 # Ten Nail Price Builder
 
-A library that prices a manicure finger by finger, and a small command that drives it.
+A library that prices a manicure finger by finger, and a small command that drives it. It tries each
+of a salon's set menus, uses the included decorations where they save most, and prices the rest
+individually. Then it adds removal, repairs, extensions, extra time, the artist's surcharge and tax,
+and says how long an appointment to book.
+
+## The command
+
+    stet build
+    tmp/main sample/menu.json sample/order.json
+
+That prints [sample/receipt.txt](sample/receipt.txt): each layer, the total, and how each set
+compared. Give `-` as the order to read it from standard input. The exit code is 1 if the menu or the
+order is refused, 2 for a wrong argument or a file that can't be read, and 3 if output was lost.
+
+## The library
+
+`pricing.quote(menu, order)` returns a `Quote`, or fails with a `MenuError` or an `OrderError`.
+`receipt.receipt(quote)` writes one out. From a file in src/:
+
+```stet
+import ./menu { Allowance, Decoration, Menu, SetMenu }
+import ./order { Hand, Nail, Order }
+import ./pricing
+
+test "ten red nails and a pearl" {
+  salon = Menu {
+    decorations: [
+      Decoration { name: "red", kind: :color, price: 600, minutes: 3 },
+      Decoration { name: "pearl", kind: :stone, price: 150, minutes: 1 },
+    ],
+    sets: [
+      SetMenu { name: "Plain", price: 4500, includes: [Allowance { count: 10, kinds: [:color] }] },
+    ],
+  }
+
+  red = Hand.all(Nail { layers: ["red"] })
+  left = Hand { ..red, ring: Nail { layers: ["red", "pearl"] } }
+  quote = pricing.quote(salon, Order { left, right: red })
+  expect quote.total == 5115  // The set and the pearl, with 10% tax.
+  expect quote.minutes == 31
+}
+```
+
+## Menus and orders
+
+The JSON has the same fields as the library's types. Prices are whole yen, before tax. Only a menu's
+`decorations` is required.
+
+| Menu | |
+|-|-|
+| `decorations` | Each has a `name`, a `kind` (`color`, `painting` or `stone`), a `price` and `minutes`, for one layer on one nail. |
+| `sets` | Each has a `name`, a `price` and what it `includes`. It may add the conditions `first_visit_only`, `max_colors` and `not_with`, a list of decorations. |
+| a set's `includes` | Each allowance covers up to `count` layers that are of one of its `kinds` or among its `decorations`. Allowances may overlap. |
+| `removals`, `repairs`, `extensions` | Each has a `name`, a `price` and `minutes`, for one nail. |
+| `artists` | Each has a `name` and a `surcharge`. |
+| `extra_time` | The `minutes` and `price` of one block. |
+| `tax_percent` | From 0 to 100. It's 10 if it's left out. |
+| `base_minutes`, `slot_minutes` | What every visit takes (0), and the unit in which time is booked (1). |
+
+| Order | |
+|-|-|
+| `left`, `right` | Each has a `thumb`, `index`, `middle`, `ring` and `little` nail. One that's left out gets nothing. |
+| a nail | Its `layers`, from the bottom up, with one for each stone. `existing` names a removal, `damage` a repair, and `extension` an extension. |
+| `first_visit`, `artist`, `extra_minutes` | For the whole visit. |
+
+## What's proved, and what's tested
+
+Proved of every quote that the library returns:
+
+- It lists each nail's layers once, at the menu's prices, and each is either covered or charged.
+- The customer is eligible for the set, and the set covers no more than it includes.
+- No other eligible set, no other use of its allowances and no individual pricing is cheaper.
+- The total is that design, the nails' care, extra time and the surcharge, plus tax. It can't overflow.
+- The appointment is the fewest whole slots that hold all the work.
+- Swapping the hands changes neither the total, nor the length, nor whether the order is refused.
+- An order is refused just when it asks for something that isn't on the menu, or the menu repeats a
+  name or has a set that names an unknown decoration.
+
+The second, third and sixth rest on a check that runs on every call. A search proposes how to use a
+set's allowances, and a proved check (src/certificate.stet) confirms that the proposal is valid and
+that none is cheaper. If it weren't, the call would panic and give no price. That the search always
+ends, and passes the check, is only tested: against models that try every possibility, and on a design
+of 200,000 layers.
+
+Also only tested: reading JSON, the receipt's text, the finger shown for each removal, repair and
+extension, the comparison of sets, and which of several equally cheap sets or covers is chosen.

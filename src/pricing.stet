@@ -45,6 +45,7 @@ pub OrderError is Shown {
   }
 }
 
+// Fails with a MenuError if the menu contradicts itself, or with an OrderError.
 pub fn quote(menu: Menu, order: Order) -> Quote {
   claim succeeds == (menu.is_sound() and rules.sells_everything(menu, order))
   claim if succeeds {
