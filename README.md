@@ -84,5 +84,6 @@ that none is cheaper. If it weren't, the call would panic and give no price. Tha
 ends, and passes the check, is only tested: against models that try every possibility, and on a design
 of 200,000 layers.
 
-Also only tested: reading JSON, the receipt's text, the finger shown for each removal, repair and
-extension, the comparison of sets, and which of several equally cheap sets or covers is chosen.
+Also only tested: reading JSON, matching a layer to an allowance's `kinds` and `decorations`, the
+receipt's text, the finger shown for each removal, repair and extension, the comparison of sets, and
+which of several equally cheap sets or covers is chosen.
