@@ -60,13 +60,13 @@ spec fn least_outlay(
   claim result <= decoration.price
   claim if count <= allowances.size and count <= rates.size {
     every at in 0..count {
-      if allowances[at].admits(decoration) { result <= rates[at] }
+      if allowances[at].is_for(decoration) { result <= rates[at] }
     }
   }
 
   if count <= 0 or count > allowances.size or count > rates.size { return decoration.price }
   before = least_outlay(decoration, allowances, rates, count - 1)
-  if allowances[count - 1].admits(decoration) { min(before, rates[count - 1]) } else { before }
+  if allowances[count - 1].is_for(decoration) { min(before, rates[count - 1]) } else { before }
 }
 
 // What a layer pays to the first `count` allowances.
@@ -85,7 +85,7 @@ spec fn outlay_of(layer: Layer, rates: [Yen]) -> Int {
 spec fn is_settled(layer: Layer, allowances: [Allowance], rates: [Yen]) -> Bool {
   outlay_of(layer, rates) == least_outlay(layer.decoration, allowances, rates, allowances.size)
     and if layer.covered_by is some(at) {
-      at < allowances.size and allowances[at].admits(layer.decoration)
+      at < allowances.size and allowances[at].is_for(layer.decoration)
     } else {
       true
     }

@@ -29,11 +29,11 @@ pub spec fn owed(layers: [Layer]) -> Int {
   layers.sum(layer => if layer.covered_by is none { layer.decoration.price } else { 0 })
 }
 
-// Each covered layer is one that its allowance admits, and no allowance is overdrawn.
+// Each covered layer is one that its allowance is for, and no allowance is overdrawn.
 pub spec fn fits(layers: [Layer], allowances: [Allowance]) -> Bool {
   (every layer in layers {
     if layer.covered_by is some(at) {
-      at < allowances.size and allowances[at].admits(layer.decoration)
+      at < allowances.size and allowances[at].is_for(layer.decoration)
     }
   }) and every at in 0..allowances.size { drawn(layers, at) <= allowances[at].count }
 }

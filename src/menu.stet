@@ -19,7 +19,15 @@ pub data Allowance { count: Size, kinds: List<Kind> = [], decorations: List<Text
   where kinds.size > 0 or decorations.size > 0, "must list kinds or decorations"
 
 pub fn Allowance.admits(self, decoration: Decoration) -> Bool {
+  claim result == @is_for(decoration)
+
   @kinds.has(decoration.kind) or @decorations.has(decoration.name)
+}
+
+// Claims use this and not `admits`, so that a slip in the code can't change what they say.
+pub spec fn Allowance.is_for(self, decoration: Decoration) -> Bool {
+  (any kind in @kinds { kind == decoration.kind })
+    or (any name in @decorations { name == decoration.name })
 }
 
 // A fixed price that includes some decorations. Any others are charged on top of it.
