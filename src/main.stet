@@ -39,16 +39,28 @@ fn run(options: Options) {
   salon = load<Menu>("menu", options.menu.path())
   wanted = load<Order>("order", options.order.path())
   quote = pricing.quote(salon, wanted) catch e { fail Failure { exit_code: 1, message: "{e}" } }
-  io.write_stdout(receipt(quote)) catch e {
+  print(receipt(quote))
+}
+
+fn print(text: Str) {
+  io.write_stdout(text) catch e {
     fail Failure { exit_code: 3, message: "the output is incomplete: {e}" }
   }
 }
 
+fn Failure.report(self) -> u8 {
+  io.report(@exit_code, "nailprice: {system.unquoted_line(@message)}")
+}
+
 fn main() -> u8 {
-  options = cli.read<Options>("nailprice") catch e { return cli.report(e) }
-  run(options) catch failure {
-    return io.report(failure.exit_code, "nailprice: {system.unquoted_line(failure.message)}")
+  options = cli.read<Options>("nailprice", prints_help: false) catch e {
+    if e.reason is not :help { return cli.report(e) }
+
+    // `cli.report` would print the help too, but exit with 101 if it was lost.
+    print(e.help.map(line => "{line}\n").join("")) catch failure { return failure.report() }
+    return 0
   }
 
+  run(options) catch failure { return failure.report() }
   0
 }

@@ -30,3 +30,25 @@ expect_text err 'no such file or folder'
 
 expect_exit 0 "$PROGRAM" --help
 expect_text out usage
+
+expect_exit 2 "$PROGRAM" "$sample/menu.json"
+expect_text err 'too few arguments'
+
+# Runs a command whose output goes to a pipe that nobody will ever read.
+into_closed_pipe() {
+  python3 -c '
+import os, subprocess, sys
+reader, writer = os.pipe()
+os.close(reader)
+sys.exit(subprocess.run(sys.argv[1:], stdout=writer).returncode)' "$@"
+}
+
+with_output_closed() { "$@" >&-; }
+
+for lose_output in into_closed_pipe with_output_closed; do
+  expect_exit 3 $lose_output "$PROGRAM" "$sample/menu.json" "$sample/order.json"
+  expect_text err 'the output is incomplete'
+
+  expect_exit 3 $lose_output "$PROGRAM" --help
+  expect_text err 'the output is incomplete'
+done
