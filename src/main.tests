@@ -13,6 +13,8 @@ fn with_tool(scene: fn()) {
     ("twice", sample_menu.replace("Office", "Trial")),
     ("misspelled", sample_menu.replace(`["french"]`, `["frensh"]`)),
     ("vague", sample_menu.replace(`, "decorations": ["french"]`, "")),
+    ("unknown", sample_menu.replace("not_with", "never_with")),
+    ("overtaxed", sample_menu.replace(`"tax_percent": 10`, `"tax_percent": 101`)),
     ("plain", `{"decorations": [{"name": "nude", "kind": "color", "price": 500, "minutes": 3}]}`),
   ]
 
@@ -62,5 +64,32 @@ test "what can't be priced is refused, with the reason" with scenarios {
     expect run_command("plain -", input: `{"extra_minutes": 1}`)
       == refusal(1, "the menu has no price for extra time")
     expect run_command("menu x") == refusal(2, `"x": no such file or folder`)
+  })
+}
+
+test "JSON that could lose a layer or a condition unnoticed is refused" with scenarios {
+  with_tool(() => {
+    expect run_command("menu -", input: `{"left": {"ring": {"layers": ["nude"]}}, "left": {}}`)
+      == refusal(1, "in the order, at left: appears twice")
+    expect run_command("menu -", input: `{} {"artist": "Aoi"}`)
+      == refusal(1, "in the order: must be JSON, but has a syntax error at byte 3")
+    expect run_command("menu -", input: "")
+      == refusal(1, "in the order: must be JSON, but is empty")
+    expect run_command("menu -", input: `{"left": {"ring": {"layers": ["nude"`)
+      == refusal(1, "in the order: must be JSON, but ends too soon")
+    expect run_command("unknown order") == refusal(
+      1,
+      "in the menu, at sets[2].never_with: line 14: the name at column 39 isn't allowed here",
+    )
+    expect run_command("overtaxed order")
+      == refusal(1, "in the menu, at tax_percent: must be 0 to 100")
+  })
+}
+
+test "a first visit gets the set that's kept for one" with scenarios {
+  order = sample_order.replace(`"artist"`, `"first_visit": true, "artist"`)
+  with_tool(() => {
+    expect run_command("menu -", input: order).stdout.lines()[0].words().list()
+      == ["Set", "Trial", "¥3,500"]
   })
 }
