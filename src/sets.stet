@@ -64,8 +64,64 @@ pub type Obstacle = first_visit_only | too_many_colors(allowed: Size) | not_with
 pub data Offer { set: Text, outcome: Outcome }
 pub type Outcome = priced(Total) | ineligible(Obstacle)
 
+// The reason that's given is a true one.
+spec fn rules_out(obstacle: Obstacle, set: SetMenu, layers: [Layer], is_first_visit: Bool) -> Bool {
+  match obstacle {
+    :first_visit_only => set.first_visit_only and not is_first_visit
+    :too_many_colors(most) => set.max_colors == some(most) and colors_in(layers).size() > most
+    :not_with(name) => set.not_with.has(name)
+      and any layer in layers { layer.decoration.name == name }
+  }
+}
+
+// The layers can be had for this price under the set, and not for less.
+spec fn is_price_under(price: Int, set: SetMenu, layers: [Layer]) -> Bool {
+  (any covered: List<Layer> {
+    same_decorations(covered, layers)
+      and fits(covered, set.includes)
+      and price == set.price + owed(covered)
+  })
+    and every rival: List<Layer> {
+      if same_decorations(rival, layers) and fits(rival, set.includes) {
+        price <= set.price + owed(rival)
+      }
+    }
+}
+
+spec fn is_offer_for(offer: Offer, set: SetMenu, layers: [Layer], is_first_visit: Bool) -> Bool {
+  offer.set == set.name and match offer.outcome {
+    :priced(price) =>
+      is_eligible(set, layers, is_first_visit) and is_price_under(price, set, layers)
+    :ineligible(reason) => rules_out(reason, set, layers, is_first_visit)
+  }
+}
+
+// Each set is shown once, in the menu's order, with its own lowest price or why it's ruled out.
+pub spec fn compares(
+  offers: [Offer],
+  sets: [SetMenu],
+  layers: [Layer],
+  is_first_visit: Bool,
+) -> Bool {
+  offers.size == sets.size
+    and every at in 0..sets.size { is_offer_for(offers[at], sets[at], layers, is_first_visit) }
+}
+
+// The comparison agrees with the bill: it shows nothing lower, and the chosen set is the first
+// that's shown at the price that's billed.
+pub spec fn agrees_with(offers: [Offer], design: Design) -> Bool {
+  (every offer in offers {
+    if offer.outcome is :priced(price) { cost(design) <= price }
+  }) and offers.first_where(offer => is_priced_at(offer, cost(design)))?.set == design.set?.name
+}
+
+spec fn is_priced_at(offer: Offer, price: Int) -> Bool {
+  offer.outcome is :priced(shown) and shown == price
+}
+
 pub fn obstacle(set: SetMenu, layers: [Layer], is_first_visit: Bool) -> Obstacle? {
   claim (result is none) == is_eligible(set, layers, is_first_visit)
+  claim if result is some(reason) { rules_out(reason, set, layers, is_first_visit) }
 
   if set.first_visit_only and not is_first_visit { return :first_visit_only }
   if set.max_colors is some(allowed) and color_count(layers) > allowed {
@@ -89,10 +145,14 @@ pub fn choose(sets: [SetMenu], layers: [Layer], is_first_visit: Bool) -> (Design
   proved require every layer in layers { layer.covered_by is none }
   claim same_layers(result.0.layers, layers) and cost(result.0) <= owed(layers)
   claim is_allowed(result.0, sets, is_first_visit) and is_cheapest(result.0, sets, is_first_visit)
+  claim compares(result.1, sets, result.0.layers, is_first_visit)
+  claim agrees_with(result.1, result.0)
 
   var best = Design { set: none, layers }, offers = List<Offer>()
   proof individual_prices_are_fixed(layers)
   for at, set in sets {
+    invariant compares(offers, sets[..at], layers, is_first_visit)
+    invariant agrees_with(offers, best)
     invariant every rival: Design {
       if same_decorations(rival.layers, layers) and is_allowed(rival, sets[..at], is_first_visit) {
         beats(best, rival)
@@ -119,7 +179,29 @@ pub fn choose(sets: [SetMenu], layers: [Layer], is_first_visit: Bool) -> (Design
     if price < best.price() or (price == best.price() and best.set is none) { best = design }
   }
 
+  proof same_layers_have_same_decorations(best.layers, layers)
+  prove every at in 0..sets.size {
+    is_offer_for(offers[at], sets[at], best.layers, is_first_visit)
+  } by {
+    offer_ignores_cover(offers[at], sets[at], best.layers, layers, is_first_visit)
+  }
+
   (best, offers)
+}
+
+proof fn offer_ignores_cover(
+  offer: Offer,
+  set: SetMenu,
+  a: [Layer],
+  b: [Layer],
+  is_first_visit: Bool,
+) {
+  require a.map(layer => layer.decoration) == b.map(layer => layer.decoration)
+  require is_offer_for(offer, set, b, is_first_visit)
+  claim is_offer_for(offer, set, a, is_first_visit)
+
+  eligibility_ignores_fingers(set, a, b, is_first_visit)
+  has_no_more_colors(b, a)
 }
 
 proof fn same_layers_have_same_decorations(a: [Layer], b: [Layer]) {

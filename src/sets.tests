@@ -52,3 +52,9 @@ test "one excluded decoration rules a set out" {
   expect obstacle(set, [red], false) is none
   expect obstacle(set, [red, pearl], false) == :not_with("pearl")
 }
+
+test "each set is shown at its own price, wherever the cheapest comes" {
+  sets = [two_colors("a", 950), two_colors("b", 900), two_colors("c", 2000)]
+  expect choose(sets, [red, nude, pearl], false).1.map(offer => (offer.set, offer.outcome))
+    == [("a", :priced(1050)), ("b", :priced(1000)), ("c", :priced(2100))]
+}
