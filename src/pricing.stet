@@ -52,6 +52,8 @@ pub fn quote(menu: Menu, order: Order) -> Quote {
     rules.lists_every_layer(result.bill.design.layers, menu, order)
   }
 
+  claim if succeeds { rules.lists_every_extra(result.bill, menu, order) }
+  claim if succeeds { result.subtotal == rules.sum_of(result.bill) }
   claim if succeeds { is_allowed(result.bill.design, menu.sets, order.first_visit) }
   claim if succeeds {
     is_cheapest(result.bill.design, menu.sets, order.first_visit)
@@ -172,6 +174,10 @@ fn look_up_layers(menu: Menu, requests: [Request]) -> List<Layer> {
 fn look_up_care(section: Section, services: [Service], requests: [Request]) -> List<Care> {
   spec names = requests.map(request => request.name)
   claim succeeds == rules.offers_all(services, names)
+  claim if succeeds {
+    rules.care_requests(result) == requests and every item in result { services.has(item.service) }
+  }
+
   claim if succeeds {
     result.sum(item => item.service.price) == rules.price_of(services, names)
   }

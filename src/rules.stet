@@ -2,7 +2,9 @@
 // order alone, and none of this is built into the program.
 import ./cover { Layer }
 import ./menu { Menu, Service }
-import ./order { Finger, Order, Request, Side, names_at }
+import ./order { Finger, Order, Request, Side, Work, names_at }
+import ./pricing { Bill, Care }
+import ./sets { cost }
 
 pub spec fn sells_everything(menu: Menu, order: Order) -> Bool {
   (every name in order.wanted(:layers) { menu.sells(name) })
@@ -40,6 +42,35 @@ pub spec fn requests_for(layers: [Layer]) -> [Request] {
     finger: layer.finger,
     name: layer.decoration.name,
   })
+}
+
+// The bill has all that was asked for besides the design, as the menu describes it, and no more.
+pub spec fn lists_every_extra(bill: Bill, menu: Menu, order: Order) -> Bool {
+  lists_care(bill.removals, menu.removals, order, :removal)
+    and lists_care(bill.repairs, menu.repairs, order, :repair)
+    and lists_care(bill.extensions, menu.extensions, order, :extension)
+    and bill.artist?.name == order.artist
+    and (if bill.artist is some(artist) { menu.artists.has(artist) } else { true })
+    and bill.extra_time.minutes == blocks(menu, order) * (menu.extra_time?.minutes else 0)
+    and bill.extra_time.price == blocks(menu, order) * (menu.extra_time?.price else 0)
+}
+
+spec fn lists_care(care: [Care], services: [Service], order: Order, work: Work) -> Bool {
+  (every item in care { services.has(item.service) }) and every side: Side, finger: Finger {
+    names_at(care_requests(care), side, finger) == order.nail(side, finger).wanted(work)
+  }
+}
+
+pub spec fn care_requests(care: [Care]) -> [Request] {
+  care.map(item => Request { side: item.side, finger: item.finger, name: item.service.name })
+}
+
+// What's on a bill, added up.
+pub spec fn sum_of(bill: Bill) -> Int {
+  cost(bill.design)
+    + (bill.removals + bill.repairs + bill.extensions).sum(item => item.service.price)
+    + bill.extra_time.price
+    + (bill.artist?.surcharge else 0)
 }
 
 // The design at individual prices.
