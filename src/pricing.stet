@@ -12,7 +12,8 @@ pub data Care { side: Side, finger: Finger, service: Service }
 
 // The whole blocks of time that were bought.
 pub data ExtraTime { minutes: Total = 0, price: Total = 0 }
-  where 0 <= minutes <= 1 << 57 and 0 <= price <= 1 << 119  // All that Minutes and Yen allow.
+  where 0 <= minutes <= 1 << 57 and 0 <= price <= 1 << 119,  // All that Minutes and Yen allow.
+    minutes > 0 or price == 0
 
 // Everything that the customer pays for.
 pub data Bill {

@@ -1,8 +1,9 @@
 // Writes a quote out for the customer to read.
 import unicode
+import ./lines { Line, itemize }
 import ./menu { Total }
-import ./order { Finger, Side }
-import ./pricing { Bill, Care, Quote }
+import ./order { Request }
+import ./pricing { Quote }
 import ./sets { Outcome }
 
 type Row = List<Text>
@@ -17,7 +18,7 @@ pub fn receipt(quote: Quote) -> Text {
     ["Appointment", "", "{quote.minutes} min"],
   ]
 
-  var text = unicode.format_table(bill_rows(quote.bill) + totals, [:left, :left, :right])
+  var text = unicode.format_table(itemize(quote.bill).map(row) + totals, [:left, :left, :right])
   if not quote.offers.is_empty() {
     offers: List<Row> = quote.offers.map(offer => [offer.set, describe(offer.outcome)])
     text += "\nThis design under each set, before tax:\n" + unicode.format_table(offers, [])
@@ -26,34 +27,18 @@ pub fn receipt(quote: Quote) -> Text {
   text
 }
 
-fn bill_rows(bill: Bill) -> List<Row> {
-  var rows = List<Row>()
-  if bill.design.set is some(set) { rows.push(["Set", set.name, yen(set.price)]) }
-  for layer in bill.design.layers {
-    amount = if layer.covered_by is none { yen(layer.charge()) } else { "in set" }
-    rows.push([place(layer.side, layer.finger), layer.decoration.name, amount])
+fn row(line: Line) -> Row {
+  amount = if line.charge is some(charge) { yen(charge) } else { "in set" }
+  match line.item {
+    :set(name) => ["Set", name, amount]
+    :nail(:layers, request) => [place(request), request.name, amount]
+    :nail(care, request) => [place(request), "{care.name}: {request.name}", amount]
+    :extra_time(minutes) => ["Extra time", "{minutes} min", amount]
+    :artist(name) => ["Artist", name, amount]
   }
-
-  rows.append(care_rows("removal", bill.removals))
-  rows.append(care_rows("repair", bill.repairs))
-  rows.append(care_rows("extension", bill.extensions))
-  if bill.extra_time.minutes > 0 {
-    rows.push(["Extra time", "{bill.extra_time.minutes} min", yen(bill.extra_time.price)])
-  }
-
-  if bill.artist is some(artist) { rows.push(["Artist", artist.name, yen(artist.surcharge)]) }
-  rows
 }
 
-fn care_rows(label: Str, care: [Care]) -> List<Row> {
-  care.map(item => [
-    place(item.side, item.finger),
-    "{label}: {item.service.name}",
-    yen(item.service.price),
-  ])
-}
-
-fn place(side: Side, finger: Finger) -> Text { "{side.name} {finger.name}" }
+fn place(request: Request) -> Text { "{request.side.name} {request.finger.name}" }
 
 fn describe(outcome: Outcome) -> Text {
   match outcome {

@@ -1,0 +1,160 @@
+// Turns a bill into the lines of its receipt.
+must only panic explicitly
+
+import ./cover { Layer, owed }
+import ./menu { Total }
+import ./order { Finger, Request, Side, Work }
+import ./pricing { Bill, Care }
+import ./rules
+
+pub type Item = set(Text) | nail(Work, Request) | extra_time(minutes: Total) | artist(Text)
+
+pub data Line {
+  item: Item,
+  charge: Total?,  // It's none for a layer that the set covers.
+}
+
+type Topic = set | nail(Work) | extra_time | artist
+
+pub fn itemize(bill: Bill) -> List<Line> {
+  claim charged(result) == rules.sum_of(bill)  // That's a quote's subtotal.
+  claim every topic: Topic { shows(about(result, topic), bill, topic) }
+
+  lines_about(bill, :set)
+    + lines_about(bill, :nail(:layers))
+    + lines_about(bill, :nail(:removal))
+    + lines_about(bill, :nail(:repair))
+    + lines_about(bill, :nail(:extension))
+    + lines_about(bill, :extra_time)
+    + lines_about(bill, :artist)
+}
+
+fn lines_about(bill: Bill, topic: Topic) -> List<Line> {
+  claim shows(result, bill, topic) and charged(result) == share(bill, topic)
+  claim every other: Topic {
+    about(result, other) == if other == topic { result[..] } else { [] }
+  }
+
+  match topic {
+    :set => {
+      set = bill.design.set else return []
+      [Line { item: :set(set.name), charge: set.price }]
+    }
+    :nail(:layers) => layer_lines(bill.design.layers)
+    :nail(:removal) => care_lines(:removal, bill.removals)
+    :nail(:repair) => care_lines(:repair, bill.repairs)
+    :nail(:extension) => care_lines(:extension, bill.extensions)
+    :extra_time => {
+      if bill.extra_time.minutes == 0 { return [] }
+      [Line { item: :extra_time(bill.extra_time.minutes), charge: bill.extra_time.price }]
+    }
+    :artist => {
+      artist = bill.artist else return []
+      [Line { item: :artist(artist.name), charge: artist.surcharge }]
+    }
+  }
+}
+
+fn layer_lines(layers: [Layer]) -> List<Line> {
+  claim charged(result) == owed(layers) and shows_layers(result, layers)
+
+  layers.map(layer => Line {
+    item: :nail(:layers, Request {
+      side: layer.side,
+      finger: layer.finger,
+      name: layer.decoration.name,
+    }),
+    charge: if layer.covered_by is none { i128(layer.decoration.price) } else { none },
+  })
+}
+
+fn care_lines(work: Work, care: [Care]) -> List<Line> {
+  claim charged(result) == care.sum(item => item.service.price) and shows_care(result, care)
+
+  care.map(item => Line {
+    item: :nail(work, Request { side: item.side, finger: item.finger, name: item.service.name }),
+    charge: item.service.price,
+  })
+}
+
+spec fn charged(lines: [Line]) -> Int { lines.sum(line => line.charge else 0) }
+
+spec fn topic_of(line: Line) -> Topic {
+  match line.item {
+    :set(_) => :set
+    :nail(work, _) => :nail(work)
+    :extra_time(_) => :extra_time
+    :artist(_) => :artist
+  }
+}
+
+spec fn about(lines: [Line], topic: Topic) -> [Line] {
+  lines.filter(line => topic_of(line) == topic)
+}
+
+// These lines are the bill's entries on one topic: each once, on its own finger and at its own
+// price, with nothing to pay for a covered layer.
+spec fn shows(lines: [Line], bill: Bill, topic: Topic) -> Bool {
+  opaque
+
+  match topic {
+    :set => if bill.design.set is some(set) {
+      is_one(lines, :set(set.name), set.price)
+    } else {
+      lines.is_empty()
+    }
+    :nail(:layers) => shows_layers(lines, bill.design.layers)
+    :nail(:removal) => shows_care(lines, bill.removals)
+    :nail(:repair) => shows_care(lines, bill.repairs)
+    :nail(:extension) => shows_care(lines, bill.extensions)
+    :extra_time => if bill.extra_time.minutes > 0 {
+      is_one(lines, :extra_time(bill.extra_time.minutes), bill.extra_time.price)
+    } else {
+      lines.is_empty()
+    }
+    :artist => if bill.artist is some(artist) {
+      is_one(lines, :artist(artist.name), artist.surcharge)
+    } else {
+      lines.is_empty()
+    }
+  }
+}
+
+spec fn is_one(lines: [Line], item: Item, price: Int) -> Bool {
+  lines.size == 1 and lines[0].item == item and lines[0].charge is some(charge) and charge == price
+}
+
+spec fn shows_layers(lines: [Line], layers: [Layer]) -> Bool {
+  lines.size == layers.size and every at, layer in layers {
+    is_on(lines[at], layer.side, layer.finger, layer.decoration.name)
+      and if lines[at].charge is some(charge) {
+        layer.covered_by is none and charge == layer.decoration.price
+      } else {
+        layer.covered_by is not none
+      }
+  }
+}
+
+spec fn shows_care(lines: [Line], care: [Care]) -> Bool {
+  lines.size == care.size and every at, item in care {
+    is_on(lines[at], item.side, item.finger, item.service.name)
+      and lines[at].charge is some(charge)
+      and charge == item.service.price
+  }
+}
+
+spec fn is_on(line: Line, side: Side, finger: Finger, name: Text) -> Bool {
+  line.item is :nail(_, request) and request == Request { side, finger, name }
+}
+
+spec fn share(bill: Bill, topic: Topic) -> Int {
+  match topic {
+    :set => bill.design.set?.price else 0
+    :nail(:layers) => owed(bill.design.layers)
+    :nail(:removal) => bill.removals.sum(item => item.service.price)
+    :nail(:repair) => bill.repairs.sum(item => item.service.price)
+    :nail(:extension) => bill.extensions.sum(item => item.service.price)
+    :extra_time => bill.extra_time.price
+    :artist => bill.artist?.surcharge else 0
+  }
+}
