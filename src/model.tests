@@ -4,6 +4,7 @@ import random { Rng }
 import ./menu { Allowance, Artist, Decoration, Kind, Menu, Service, SetMenu, TimeBlock }
 import ./order { Hand, Nail, Order }
 import ./pricing { quote }
+import ./receipt { receipt }
 
 // There are few names and few prices, so that overlaps and ties are common.
 const names: List<Text> = ["a", "b", "c", "d", "e"]
@@ -98,43 +99,111 @@ fn least_left_to_pay(design: [Decoration], allowances: [Allowance]) -> Int {
   least
 }
 
-data Expected { set: Text?, total: Int, minutes: Int }
+fn can_cover(design: [Decoration], allowances: [Allowance]) -> Bool {
+  least_left_to_pay(design.map(entry => Decoration { ..entry, price: 1 }), allowances) == 0
+}
+
+// Covers each layer that can still be covered, taking the dearest first, and then the earliest.
+fn covered_positions(design: [Decoration], allowances: [Allowance]) -> List<Int> {
+  var covered = List<Int>()
+  for at in List.filled_by(design.size, at => at).sorted_by(at => (-design[at].price, at)) {
+    if can_cover((covered + [at]).map(other => design[other]), allowances) { covered.push(at) }
+  }
+
+  covered
+}
+
+fn reason_against(set: SetMenu, design: [Decoration], is_first_visit: Bool) -> Text? {
+  colors = names.count(name => design.any(entry => entry.kind == :color and entry.name == name))
+  if set.first_visit_only and not is_first_visit { return "only for a first visit" }
+  if set.max_colors is some(most) and colors > most {
+    return if most == 1 { "at most 1 color" } else { "at most {most} colors" }
+  }
+
+  design.first_where(entry => set.not_with.has(entry.name)).map(entry => "not with {entry.name}")
+}
+
+const places: List<Text> = ["left", "right"].flat_map(
+  side => ["thumb", "index", "middle", "ring", "little"].map(finger => "{side} {finger}")
+)
+
+fn yen(amount: Int) -> Text { "¥{amount.with_commas()}" }
+
+// The receipt has " | " between its columns.
+data Expected { set: Text?, total: Int, minutes: Int, receipt: List<Text> }
 
 fn model(salon: Menu, wanted: Order) -> Expected {
   nails = nails_of(wanted.left) + nails_of(wanted.right)
   design = nails.flat_map(nail => nail.layers).map(name => salon.decorations[position(name)])
-  colors = salon.decorations.count(entry => entry.kind == :color and design.has(entry))
 
-  var options = List<(Text?, Int)>()
+  var options = List<(SetMenu?, Int)>(), comparison = List<Text>()
   for set in salon.sets {
-    if set.first_visit_only and not wanted.first_visit { continue }
-    if set.max_colors is some(most) and colors > most { continue }
-    if design.any(entry => set.not_with.has(entry.name)) { continue }
-    options.push((set.name, set.price + least_left_to_pay(design, set.includes)))
+    if reason_against(set, design, wanted.first_visit) is some(reason) {
+      comparison.push("{set.name} | {reason}")
+      continue
+    }
+
+    under_set = set.price + least_left_to_pay(design, set.includes)
+    options.push((set, under_set))
+    comparison.push("{set.name} | {yen(under_set)}")
   }
 
   options.push((none, design.sum(entry => entry.price)))
   options.sort_by(option => option.1)
+  chosen = options[0].0
 
-  var services = List<Service>()
-  for nail in nails {
-    if nail.existing is some(name) { services.push(salon.removals[position(name)]) }
-    if nail.damage is some(name) { services.push(salon.repairs[position(name)]) }
-    if nail.extension is some(name) { services.push(salon.extensions[position(name)]) }
+  var rows = List<Text>()
+  if chosen is some(set) { rows.push("Set | {set.name} | {yen(set.price)}") }
+  covered = covered_positions(design, chosen?.includes else [])
+  var next = 0
+  for at, nail in nails {
+    for name in nail.layers {
+      amount = if covered.has(next) { "in set" } else { yen(design[next].price) }
+      rows.push("{places[at]} | {name} | {amount}")
+      next += 1
+    }
   }
 
-  var price = options[0].1 + services.sum(service => service.price), extra = 0
-  if wanted.artist is some(name) { price += salon.artists[position(name)].surcharge }
+  var services = List<Service>()
+  for (label, listed, asked) in [
+    ("removal", salon.removals, nails.map(nail => nail.existing)),
+    ("repair", salon.repairs, nails.map(nail => nail.damage)),
+    ("extension", salon.extensions, nails.map(nail => nail.extension)),
+  ] {
+    for at, request in asked {
+      name = request else continue
+      services.push(listed[position(name)])
+      rows.push("{places[at]} | {label}: {name} | {yen(listed[position(name)].price)}")
+    }
+  }
+
   block = salon.extra_time else panic("every random menu sells extra time")
+  var extra = 0, extra_price = 0
   while extra < wanted.extra_minutes {
     extra += block.minutes
-    price += block.price
+    extra_price += block.price
+  }
+
+  if extra > 0 { rows.push("Extra time | {extra} min | {yen(extra_price)}") }
+  var price = options[0].1 + services.sum(service => service.price) + extra_price
+  if wanted.artist is some(name) {
+    price += salon.artists[position(name)].surcharge
+    rows.push("Artist | {name} | {yen(salon.artists[position(name)].surcharge)}")
   }
 
   var minutes = salon.base_minutes + extra + design.sum(entry => entry.minutes)
   minutes += services.sum(service => service.minutes)
   while minutes % salon.slot_minutes != 0 { minutes += 1 }
-  Expected { set: options[0].0, total: price * (100 + salon.tax_percent) / 100, minutes }
+
+  total = price * (100 + salon.tax_percent) / 100
+  rows += ["", "Subtotal | {yen(price)}", "Tax | {yen(total - price)}", "Total | {yen(total)}"]
+  rows.push("Appointment | {minutes} min")
+  if not comparison.is_empty() { rows += ["", "This design under each set, before tax:"] }
+  Expected { set: chosen?.name, total, minutes, receipt: rows + comparison }
+}
+
+fn columns(line: Str) -> Text {
+  line.split_text("  ").map(cell => cell.trim()).filter(cell => not cell.is_empty()).join(" | ")
 }
 
 test "a quote matches the model, with the hands either way round" {
@@ -149,5 +218,14 @@ test "a quote matches the model, with the hands either way round" {
       expect priced.total == expected.total
       expect priced.minutes == expected.minutes
     }
+  }
+}
+
+test "every line of the printed receipt matches the model" {
+  var rng = random.new(8)
+  for _ in 0..1000 {
+    salon = random_menu(edit rng)
+    wanted = random_order(edit rng)
+    expect receipt(quote(salon, wanted)).lines().map(columns) == model(salon, wanted).receipt
   }
 }
