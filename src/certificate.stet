@@ -8,6 +8,8 @@ import ./cover { Layer, drawn, fits, owed, same_decorations }
 import ./menu { Allowance, Decoration, Yen }
 
 pub fn shows_cheapest(layers: [Layer], allowances: [Allowance], rates: [Yen]) -> Bool {
+  claim never panics
+  claim if is_in_balance(layers, allowances, rates) { result }
   claim if result { fits(layers, allowances) }
   claim every rival: List<Layer> {
     if result and same_decorations(rival, layers) and fits(rival, allowances) {
@@ -38,6 +40,13 @@ pub fn shows_cheapest(layers: [Layer], allowances: [Allowance], rates: [Yen]) ->
   true
 }
 
+// Every layer has its cheapest option, and every allowance that asks any rent is full.
+pub spec fn is_in_balance(layers: [Layer], allowances: [Allowance], rates: [Yen]) -> Bool {
+  rates.size == allowances.size
+    and (every layer in layers { is_settled(layer, allowances, rates) })
+    and every at in 0..allowances.size { is_used_well(layers, at, allowances[at], rates[at]) }
+}
+
 fn cheapest_option(decoration: Decoration, allowances: [Allowance], rates: [Yen]) -> Yen {
   require rates.size == allowances.size
   claim result == least_outlay(decoration, allowances, rates, allowances.size)
@@ -58,6 +67,10 @@ spec fn least_outlay(
   count: Int,
 ) -> Int {
   claim result <= decoration.price
+  claim result == decoration.price or any at in 0..min(allowances.size, rates.size) {
+    allowances[at].is_for(decoration) and result == rates[at]
+  }
+
   claim if count <= allowances.size and count <= rates.size {
     every at in 0..count {
       if allowances[at].is_for(decoration) { result <= rates[at] }

@@ -48,6 +48,8 @@ pub OrderError is Shown {
 
 // Fails with a MenuError if the menu contradicts itself, or with an OrderError.
 pub fn quote(menu: Menu, order: Order) -> Quote {
+  claim never panics
+  claim terminates
   claim succeeds == (menu.is_sound() and rules.sells_everything(menu, order))
   claim if succeeds {
     rules.lists_every_layer(result.bill.design.layers, menu, order)

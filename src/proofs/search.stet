@@ -1,0 +1,81 @@
+// What holds of a trail while the search looks for one layer's place.
+part of search
+
+// The queue lists the allowances that have been reached, and a chain leads back from each to
+// `layer`.
+spec fn Search.is_trail(self, trail: Trail, layer: Size) -> Bool {
+  @is_shaped()
+    and trail.arrivals.size == @allowances.size
+    and trail.queue.size == trail.arrivals.count(arrival => arrival is not none)
+    and (every turn, at in trail.queue { at < trail.arrivals.size and turn_of(trail, at) == turn })
+    and every at, entry in trail.arrivals {
+      if entry is some(arrival) {
+        arrival.turn < trail.queue.size
+          and trail.queue[arrival.turn] == at
+          and @turned_away[at] is none
+          and @can_arrive(trail, layer, arrival.mover, arrival.turn)
+          and @allowances[at].is_for(@seating.decorations[arrival.mover])
+      }
+    }
+}
+
+spec fn turn_of(trail: Trail, at: Int) -> Int {
+  if 0 <= at < trail.arrivals.size and trail.arrivals[at] is some(arrival) {
+    arrival.turn
+  } else {
+    -1
+  }
+}
+
+// The mover is the layer that needs a place, or is in an allowance that was reached before this
+// turn.
+spec fn Search.can_arrive(self, trail: Trail, layer: Size, mover: Size, turn: Int) -> Bool {
+  @seating.can_move(mover)
+    and if @seating.homes[mover] is some(at) {
+      0 <= turn_of(trail, at) < turn and @seating.homes.get(layer) is some(none)
+    } else {
+      mover == layer
+    }
+}
+
+spec fn extends(trail: Trail, earlier: Trail) -> Bool {
+  earlier.queue.is_prefix_of(trail.queue) and every at in 0..earlier.arrivals.size {
+    if turn_of(earlier, at) >= 0 { turn_of(trail, at) == turn_of(earlier, at) }
+  }
+}
+
+spec fn Search.has_room_in(self, trail: Trail, at: Size) -> Bool {
+  at < @allowances.size
+    and turn_of(trail, at) >= 0
+    and seated(@seating.homes, at) < @allowances[at].count
+}
+
+spec fn Search.are_full(self, trail: Trail) -> Bool {
+  every at, allowance in @allowances {
+    if turn_of(trail, at) >= 0 { seated(@seating.homes, at) == allowance.count }
+  }
+}
+
+spec fn Search.has_tried(self, trail: Trail, decoration: Decoration) -> Bool {
+  every at, allowance in @allowances {
+    if allowance.is_for(decoration) {
+      at < @turned_away.size and (@turned_away[at] is not none or turn_of(trail, at) >= 0)
+    }
+  }
+}
+
+spec fn Search.has_tried_members(self, trail: Trail, turns: Int) -> Bool {
+  every layer, home in @seating.homes {
+    if home is some(at) and 0 <= turn_of(trail, at) < turns {
+      @has_tried(trail, @seating.decorations[layer])
+    }
+  }
+}
+
+// Every chain from the layer has been followed, and none led to room.
+spec fn Search.is_dead_end(self, trail: Trail, layer: Size) -> Bool {
+  layer < @seating.homes.size
+    and @are_full(trail)
+    and @has_tried(trail, @seating.decorations[layer])
+    and @has_tried_members(trail, trail.queue.size)
+}
