@@ -83,11 +83,11 @@ spec fn least_outlay(
 }
 
 // What a layer pays to the first `count` allowances.
-spec fn rent(layer: Layer, rates: [Yen], count: Int) -> Int {
+pub spec fn rent(layer: Layer, rates: [Yen], count: Int) -> Int {
   if layer.covered_by is some(at) and at < count and at < rates.size { rates[at] } else { 0 }
 }
 
-spec fn total_rent(layers: [Layer], rates: [Yen], count: Int) -> Int {
+pub spec fn total_rent(layers: [Layer], rates: [Yen], count: Int) -> Int {
   layers.sum(layer => rent(layer, rates, count))
 }
 
@@ -147,7 +147,7 @@ proof fn outlay_is_bill_plus_rent(layers: [Layer], rates: [Yen]) {
   if layers.size > 0 { outlay_is_bill_plus_rent(layers[..layers.size - 1], rates) }
 }
 
-proof fn no_rival_pays_more_rent(
+pub proof fn no_rival_pays_more_rent(
   layers: [Layer],
   rival: [Layer],
   allowances: [Allowance],

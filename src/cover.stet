@@ -7,6 +7,7 @@ import ./menu { Allowance, Decoration, Total, Yen }
 import ./order { Finger, Side }
 import ./search { run_search }
 import ./seating { seated }
+import ./ties
 
 pub data Layer {
   side: Side,
@@ -58,12 +59,43 @@ pub spec fn same_decorations(a: [Layer], b: [Layer]) -> Bool {
   is_permutation(a.map(layer => layer.decoration), b.map(layer => layer.decoration))
 }
 
+// Another cover can only take in a charged layer by leaving out one that has a better right to its
+// place: a dearer one, or an earlier one of the same price.
+pub spec fn is_covered_in_turn(layers: [Layer], allowances: [Allowance]) -> Bool {
+  opaque
+
+  every rival: List<Layer> {
+    if same_layers(rival, layers) and fits(rival, allowances) {
+      every at in 0..layers.size {
+        if is_left_out(layers, rival, at) { loses_a_better_layer(rival, layers, at) }
+      }
+    }
+  }
+}
+
+// The first cover charges for a layer that the second covers.
+pub spec fn is_left_out(a: [Layer], b: [Layer], at: Int) -> Bool {
+  0 <= at < min(a.size, b.size) and a[at].covered_by is none and b[at].covered_by is not none
+}
+
+pub spec fn loses_a_better_layer(rival: [Layer], layers: [Layer], than: Int) -> Bool {
+  require 0 <= than < layers.size
+
+  price = layers[than].decoration.price
+  any at in 0..layers.size {
+    is_left_out(rival, layers, at)
+      and (layers[at].decoration.price > price
+        or (layers[at].decoration.price == price and at < than))
+  }
+}
+
 // Returns the same layers, covered so that the least is left to pay. The certificate shows that
 // it's the least, and the search's claims show that the certificate is always accepted.
 pub fn best_cover(layers: [Layer], allowances: [Allowance]) -> List<Layer> {
   claim never panics
   claim terminates
   claim same_layers(result, layers) and fits(result, allowances)
+  claim is_covered_in_turn(result, allowances)
   claim every rival: List<Layer> {
     if same_decorations(rival, layers) and fits(rival, allowances) { owed(result) <= owed(rival) }
   }
@@ -78,6 +110,7 @@ pub fn best_cover(layers: [Layer], allowances: [Allowance]) -> List<Layer> {
   prove covered.map(layer => layer.decoration) == decorations
   prove covered.map(layer => layer.covered_by) == search.seating.homes
   prove every at in 0..allowances.size { drawn(covered, at) == seated(search.seating.homes, at) }
+  proof ties.search_covers_in_turn(search, covered)
   rates: List<Yen> =
     search.turned_away.map(loser => if loser is some(at) { decorations[at].price } else { 0 })
   prove certificate.is_in_balance(covered, allowances, rates)

@@ -5,7 +5,7 @@ import ./cover { Layer, owed }
 import ./menu { Artist, Menu, Minutes, Percent, Period, Section, Service, Total }
 import ./order { Finger, Order, Request, Side }
 import ./rules
-import ./sets { Design, Offer, agrees_with, compares, cost, is_allowed, is_cheapest }
+import ./sets { Design, Offer, agrees_with, compares, cost, is_allowed, is_cheapest, is_in_turn }
 
 // A removal, a repair or an extension on one nail.
 pub data Care { side: Side, finger: Finger, service: Service }
@@ -67,6 +67,7 @@ pub fn quote(menu: Menu, order: Order) -> Quote {
   }
 
   claim if succeeds { agrees_with(result.offers, result.bill.design) }
+  claim if succeeds { is_in_turn(result.bill.design) }
 
   claim if succeeds {
     result.subtotal == cost(result.bill.design) + rules.price_of_extras(menu, order)

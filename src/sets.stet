@@ -1,7 +1,9 @@
 // Chooses between the menu's sets and individual prices.
 must only panic explicitly
 
-import ./cover { Layer, best_cover, fits, owed, same_decorations, same_layers, total_charge }
+import ./cover {
+  Layer, best_cover, fits, is_covered_in_turn, owed, same_decorations, same_layers, total_charge,
+}
 import ./menu { SetMenu, Total }
 
 // One way to bill the layers: under a set, or at individual prices if there's none.
@@ -35,6 +37,10 @@ pub spec fn is_cheapest(design: Design, sets: [SetMenu], is_first_visit: Bool) -
       beats(design, rival)
     }
   }
+}
+
+pub spec fn is_in_turn(design: Design) -> Bool {
+  if design.set is some(set) { is_covered_in_turn(design.layers, set.includes) } else { true }
 }
 
 spec fn beats(design: Design, rival: Design) -> Bool {
@@ -146,13 +152,13 @@ pub fn choose(sets: [SetMenu], layers: [Layer], is_first_visit: Bool) -> (Design
   claim same_layers(result.0.layers, layers) and cost(result.0) <= owed(layers)
   claim is_allowed(result.0, sets, is_first_visit) and is_cheapest(result.0, sets, is_first_visit)
   claim compares(result.1, sets, result.0.layers, is_first_visit)
-  claim agrees_with(result.1, result.0)
+  claim agrees_with(result.1, result.0) and is_in_turn(result.0)
 
   var best = Design { set: none, layers }, offers = List<Offer>()
   proof individual_prices_are_fixed(layers)
   for at, set in sets {
     invariant compares(offers, sets[..at], layers, is_first_visit)
-    invariant agrees_with(offers, best)
+    invariant agrees_with(offers, best) and is_in_turn(best)
     invariant every rival: Design {
       if same_decorations(rival.layers, layers) and is_allowed(rival, sets[..at], is_first_visit) {
         beats(best, rival)
