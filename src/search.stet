@@ -37,7 +37,7 @@ pub fn run_search(decorations: [Decoration], allowances: [Allowance]) -> Search 
 
   order = dearest_first(decorations)
   for done, layer in order {
-    invariant search.seating.decorations == decorations and search.allowances == allowances
+    // The layers that have been tried are settled, and outrank all the rest.
     invariant search.is_valid()
     invariant every at in 0..done { search.is_decided(order[at]) }
     invariant every at in done..order.size { search.is_ready_for(order[at]) }
@@ -98,7 +98,6 @@ fn Search.find_room(self, layer: Size, edit trail: Trail) -> Size? {
   var turn: Size = 0
   while turn < trail.queue.size {
     invariant @is_trail(trail, layer) and @are_full(trail) and turn <= trail.queue.size
-    invariant @has_tried(trail, @seating.decorations[layer])
     invariant @has_tried_members(trail, turn)
     decreases @allowances.size - turn
 

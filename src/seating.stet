@@ -84,7 +84,6 @@ pub fn Seating.movers(self, allowance: Size) -> List<Size> {
   }
 
   movers = @members[allowance].filter_map((_, group) => group.last())
-  prove every mover in movers { @can_move(mover) and is_at(@homes[mover], allowance) }
   prove every layer in 0..@homes.size {
     if is_at(@homes[layer], allowance) {
       group_of(@members[allowance], @decorations[layer]).last() is some(mover)
@@ -93,7 +92,6 @@ pub fn Seating.movers(self, allowance: Size) -> List<Size> {
     }
   } by {
     spec group = group_of(@members[allowance], @decorations[layer])
-    prove group.count_of(layer) == 1
     prove group.count_of(group[group.size - 1]) > 0
   }
 

@@ -158,7 +158,6 @@ pub fn choose(sets: [SetMenu], layers: [Layer], is_first_visit: Bool) -> (Design
   proof individual_prices_are_fixed(layers)
   for at, set in sets {
     invariant compares(offers, sets[..at], layers, is_first_visit)
-    invariant agrees_with(offers, best) and is_in_turn(best)
     invariant every rival: Design {
       if same_decorations(rival.layers, layers) and is_allowed(rival, sets[..at], is_first_visit) {
         beats(best, rival)
@@ -185,7 +184,6 @@ pub fn choose(sets: [SetMenu], layers: [Layer], is_first_visit: Bool) -> (Design
     if price < best.price() or (price == best.price() and best.set is none) { best = design }
   }
 
-  proof same_layers_have_same_decorations(best.layers, layers)
   prove every at in 0..sets.size {
     is_offer_for(offers[at], sets[at], best.layers, is_first_visit)
   } by {

@@ -38,12 +38,8 @@ proof fn decorations_are_the_same(
   claim same_decorations(a, b) and same_decorations(b, a)
 
   spec left = order.left.wanted(:layers).size
-  spec right = order.right.wanted(:layers).size
   spec first = a.map(layer => layer.decoration)
   spec second = b.map(layer => layer.decoration)
-  prove first[..left] == second[right..]
-  prove first[left..] == second[..right]
-  prove first == first[..left] + first[left..]
 
   // So the two lists have the same two parts, in opposite orders.
   prove second == first[left..] + first[..left]

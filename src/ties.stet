@@ -59,11 +59,9 @@ proof fn no_room_for_both(search: Search, layers: [Layer], rival: [Layer], charg
   if not loses_a_better_layer(rival, layers, charged) {
     rates = search.turned_away.map(loser => rate(search, loser, charged))
     no_rival_pays_more_rent(layers, rival, search.allowances, rates, rates.size)
-    prove rent(layers[charged], rates, rates.size) < rent(rival[charged], rates, rates.size)
-    prove every at in 0..layers.size {
-      rent(layers[at], rates, rates.size) <= rent(rival[at], rates, rates.size)
-    }
 
+    // Yet this rival would have all of their layers in them, and the charged one too.
+    prove rent(layers[charged], rates, rates.size) < rent(rival[charged], rates, rates.size)
     rent_adds_up(layers, rival, rates, charged)
   }
 }
