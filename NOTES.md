@@ -20,6 +20,9 @@
    once, plus tax.
 6. The appointment is long enough for all the work, however it's billed.
 7. Nothing that's missing from the menu is priced by a guess or left out: the order is refused.
+   Any other order gets a price.
+8. The receipt shows every charge once, on its own finger, in lines that add up to the subtotal.
+9. The comparison shows each set at its own lowest price, or with a true reason against it.
 
 ## Other rules
 - A set wins a tie with individual prices, and the earlier set on the menu wins a tie with a later one.
@@ -30,4 +33,7 @@
 - Extra time is charged by the started block, and the whole block is added to the appointment.
 - Layers may be stacked in any order, and repeated.
 - Names have to match exactly, in case and in character width.
-- An unknown field in the JSON is refused, and so is an allowance that lists no kinds or decorations.
+- An unknown or repeated field in the JSON is refused, and so is an allowance that lists no kinds or
+  decorations.
+- If several things rule a set out, the reason shown is the first visit, or else the limit on colors,
+  or else the design's first excluded layer.

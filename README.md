@@ -67,23 +67,37 @@ The JSON has the same fields as the library's types. Prices are whole yen, befor
 
 ## What's proved, and what's tested
 
-Proved of every quote that the library returns:
+Proved of `pricing.quote`, for every menu and order:
 
-- It lists each nail's layers once, at the menu's prices, and each is either covered or charged.
-- The customer is eligible for the set, and the set covers no more than it includes.
-- No other eligible set, no other use of its allowances and no individual pricing is cheaper.
+- It always ends and never panics, so an order gets either a price or a refusal.
+- An order is refused just when it asks for something that isn't on the menu, or the menu repeats a
+  name or has a set that names an unknown decoration.
+- The bill lists each layer, removal, repair and extension once, on its own finger and at the menu's
+  price. Each layer is either covered or charged.
+- The customer is eligible for the set, and the set covers no more than it includes: only an
+  allowance's own kinds and decorations, up to its count.
+- No other eligible set, no other use of its allowances and no individual pricing is cheaper. A set
+  wins a tie with individual prices, and the earlier set wins a tie with a later one.
+- A charged layer could only have been covered by leaving out a dearer one, or an earlier one of the
+  same price.
+- The comparison has each set once, at its own lowest price or with a true reason against it.
 - The total is that design, the nails' care, extra time and the surcharge, plus tax. It can't overflow.
 - The appointment is the fewest whole slots that hold all the work.
 - Swapping the hands changes neither the total, nor the length, nor whether the order is refused.
-- An order is refused just when it asks for something that isn't on the menu, or the menu repeats a
-  name or has a set that names an unknown decoration.
 
-The second, third and sixth rest on a check that runs on every call. A search proposes how to use a
-set's allowances, and a proved check (src/certificate.stet) confirms that the proposal is valid and
-that none is cheaper. If it weren't, the call would panic and give no price. That the search always
-ends, and passes the check, is only tested: against models that try every possibility, and on a design
-of 200,000 layers.
+Proved of the receipt's lines (src/lines.stet): the set, each layer, removal, repair and extension,
+the extra time and the artist have one line each, with the bill's finger, name and price. A covered
+layer has no charge, and the lines add up to the subtotal.
 
-Also only tested: reading JSON, matching a layer to an allowance's `kinds` and `decorations`, the
-receipt's text, the finger shown for each removal, repair and extension, the comparison of sets, and
-which of several equally cheap sets or covers is chosen.
+A search proposes how to use a set's allowances, and a check (src/certificate.stet) confirms on every
+call that the proposal is valid and that none is cheaper. The check is proved right, and the search
+is proved to pass it. The proofs rely on what Stet's standard library says of itself, and on memory
+not running out. They don't say how long a call takes.
+
+Only tested:
+
+- Writing the lines, the totals and the comparison out as text (src/receipt.stet). Whole receipts are
+  compared with those of a model that tries every possibility.
+- Reading JSON, the command's messages and its exit codes.
+- Which mistake a refusal names, and which reason is shown when several rule a set out.
+- Speed, on a design of 200,000 layers.
