@@ -1,7 +1,5 @@
 // The example in README.md.
-import ./menu { Allowance, Decoration, Menu, SetMenu }
-import ./order { Hand, Nail, Order }
-import ./pricing
+import nailprice { Allowance, Decoration, Hand, Menu, Nail, Order, SetMenu }
 
 test "ten red nails and a pearl" {
   salon = Menu {
@@ -16,7 +14,7 @@ test "ten red nails and a pearl" {
 
   red = Hand.all(Nail { layers: ["red"] })
   left = Hand { ..red, ring: Nail { layers: ["red", "pearl"] } }
-  quote = pricing.quote(salon, Order { left, right: red })
+  quote = nailprice.quote(salon, Order { left, right: red })
   expect quote.total == 5115  // The set and the pearl, with 10% tax.
   expect quote.minutes == 31
 }

@@ -1,9 +1,9 @@
 // These tests run the real main on a simulated machine.
 import server/scenarios { CommandResult, run_command }
 
-const sample_menu: Str = embed "../sample/menu.json"
-const sample_order: Str = embed "../sample/order.json"
-const sample_receipt: Str = embed "../sample/receipt.txt"
+const sample_menu: Str = embed "../../sample/menu.json"
+const sample_order: Str = embed "../../sample/order.json"
+const sample_receipt: Str = embed "../../sample/receipt.txt"
 
 fn with_tool(scene: fn()) {
   files: List<(Str, Text)> = [

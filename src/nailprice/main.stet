@@ -4,11 +4,8 @@
 import cli
 import io
 import json { Json }
+import nailprice { Menu, Order, receipt }
 import system
-import ./menu { Menu }
-import ./order { Order }
-import ./pricing
-import ./receipt { receipt }
 
 // Prices a manicure from a salon's menu.
 data Options {
@@ -38,7 +35,7 @@ fn location(json_path: Str) -> Text {
 fn run(options: Options) {
   salon = load<Menu>("menu", options.menu.path())
   wanted = load<Order>("order", options.order.path())
-  quote = pricing.quote(salon, wanted) catch e { fail Failure { exit_code: 1, message: "{e}" } }
+  quote = nailprice.quote(salon, wanted) catch e { fail Failure { exit_code: 1, message: "{e}" } }
   print(receipt(quote))
 }
 
