@@ -7,8 +7,8 @@ and says how long an appointment to book.
 
 ## The command
 
-    stet build
-    tmp/main sample/menu.json sample/order.json
+    stet build src/nailprice/main.stet -o tmp/nailprice
+    tmp/nailprice sample/menu.json sample/order.json
 
 That prints [sample/receipt.txt](sample/receipt.txt): each layer, the total, and how each set
 compared. Give `-` as the order to read it from standard input. The exit code is 1 if the menu or the
@@ -16,13 +16,12 @@ order is refused, 2 for a wrong argument or a file that can't be read, and 3 if 
 
 ## The library
 
-`pricing.quote(menu, order)` returns a `Quote`, or fails with a `MenuError` or an `OrderError`.
-`receipt.receipt(quote)` writes one out. From a file in src/:
+Add it to your own Stet project with `stet add PATH_TO_THIS_FOLDER salon/nailprice`.
+`nailprice.quote(menu, order)` returns a `Quote`, or fails with a `MenuError` or an `OrderError`.
+`nailprice.receipt(quote)` writes one out. [nailprice.stet](nailprice.stet) lists the types.
 
 ```stet
-import ./menu { Allowance, Decoration, Menu, SetMenu }
-import ./order { Hand, Nail, Order }
-import ./pricing
+import salon/nailprice { Allowance, Decoration, Hand, Menu, Nail, Order, SetMenu }
 
 test "ten red nails and a pearl" {
   salon = Menu {
@@ -37,7 +36,7 @@ test "ten red nails and a pearl" {
 
   red = Hand.all(Nail { layers: ["red"] })
   left = Hand { ..red, ring: Nail { layers: ["red", "pearl"] } }
-  quote = pricing.quote(salon, Order { left, right: red })
+  quote = nailprice.quote(salon, Order { left, right: red })
   expect quote.total == 5115  // The set and the pearl, with 10% tax.
   expect quote.minutes == 31
 }
@@ -67,7 +66,7 @@ The JSON has the same fields as the library's types. Prices are whole yen, befor
 
 ## What's proved, and what's tested
 
-Proved of `pricing.quote`, for every menu and order:
+Proved of `quote`, for every menu and order:
 
 - It always ends and never panics, so an order gets either a price or a refusal.
 - An order is refused just when it asks for something that isn't on the menu, or the menu repeats a

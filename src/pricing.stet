@@ -1,4 +1,4 @@
-// Prices an order from a menu. `quote` is the library's entry point.
+// Prices an order from a menu.
 must only panic explicitly
 
 import ./cover { Layer, owed }

@@ -3,9 +3,7 @@
 set -eu
 
 library=$(cd "$(dirname "$0")/.." && pwd)
-scratch=$(mktemp -d)
-trap 'rm -rf "$scratch"' EXIT
-cd "$scratch"
+cd "$DATA"  # An empty folder.
 
 stet new booking tool empty
 cd booking

@@ -26,6 +26,7 @@ menu = {
 }
 nail = {"layers": ["flower", "pearl"] * PAIRS_PER_NAIL}
 hand = {finger: nail for finger in ["thumb", "index", "middle", "ring", "little"]}
+os.chdir(os.environ["DATA"])  # An empty folder.
 with open("menu.json", "w") as file:
     json.dump(menu, file)
 

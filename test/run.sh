@@ -1,6 +1,9 @@
 #!/bin/sh
-# Tests the output and exit codes of the built program, $PROGRAM. It runs in an empty folder.
+# Tests the output and exit codes of the built program, $PROGRAM.
 set -eu
+
+sample=$(cd "$(dirname "$0")/../sample" && pwd)
+cd "$DATA"  # An empty folder.
 
 # Runs a command, saves what it prints in the files out and err, and checks its exit code.
 expect_exit() {
@@ -18,7 +21,6 @@ expect_text() {
   grep -qF -- "$2" "$1" || { echo "expected '$2' in $1, but got: $(cat "$1")"; exit 1; }
 }
 
-sample=$(dirname "$0")/../sample
 expect_exit 0 "$PROGRAM" "$sample/menu.json" "$sample/order.json"
 diff "$sample/receipt.txt" out
 
