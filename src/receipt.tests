@@ -15,3 +15,10 @@ test "a name can't add a line of its own to the receipt" {
 }
 
 expect yen(i128(1) << 100) == "¥1,267,650,600,228,229,401,496,703,205,376"
+
+test "a total that a caller has taken below zero is written with its sign" {
+  priced = pricing.quote(Menu { decorations: [] }, Order {})
+  (total, written) = each((-5, "¥-5"), (-500, "¥-500"), (-1500, "¥-1,500"), (-120_000, "¥-120,000"))
+  rows = receipt(Quote { ..priced, total }).lines().map(line => line.words().list())
+  expect rows.has(["Total", written])
+}
