@@ -49,17 +49,7 @@ fn describe(outcome: Outcome) -> Text {
   }
 }
 
-// A Total may be too large for Int's `with_commas`.
-fn yen(amount: Total) -> Text {
-  var text = "¥"
-  digits = "{amount}"
-  for at, digit in digits.char_list() {
-    if at > 0 and (digits.size - at) % 3 == 0 { text.add(",") }
-    text.push_char(digit)
-  }
-
-  text
-}
+fn yen(amount: Total) -> Text { "¥{amount.text().with_commas()}" }
 
 expect yen(0) == "¥0"
 expect yen(999) == "¥999"
