@@ -106,6 +106,18 @@ test "care, an artist or time that the salon doesn't offer is refused" {
   expect quote(Menu { ..salon, extra_time: none }, full_visit) fails :no_extra_time
 }
 
+test "a refusal names the care that's missing, among care that isn't" {
+  known = Nail { existing: "gel", damage: "crack", extension: "tip" }
+  (odd, section) = each(
+    (Nail { ..known, existing: "silk" }, Section.removal),
+    (Nail { ..known, damage: "silk" }, Section.repair),
+    (Nail { ..known, extension: "silk" }, Section.extension),
+  )
+
+  order = Order { left: Hand { ..Hand.all(known), middle: odd } }
+  expect quote(salon, order) fails :not_on_menu(section, "silk")
+}
+
 test "every section of the menu is checked for a repeated name" {
   expect Menu { ..salon, sets: salon.sets + salon.sets }.mistake()
     == :listed_twice(:set, "one color")

@@ -86,6 +86,25 @@ test "JSON that could lose a layer or a condition unnoticed is refused" with sce
   })
 }
 
+test "a menu that leaves out a price, a time or a count is refused" with scenarios {
+  (field, path) = each(
+    (`"price": 550, `, "decorations[0].price"),
+    (`, "minutes": 4`, "decorations[2].minutes"),
+    (`"price": 3500, `, "sets[0].price"),
+    (`"count": 4, `, "sets[2].includes[1].count"),
+    (`"price": 300, `, "removals[1].price"),
+    (`, "minutes": 6`, "repairs[0].minutes"),
+    (`, "surcharge": 500`, "artists[0].surcharge"),
+    (`"minutes": 15, `, "extra_time.minutes"),
+    (`, "price": 800`, "extra_time.price"),
+  )
+
+  salon = sample_menu.replace(field, "")
+  scenarios.run(main, autostart: false, files: [("menu", salon.bytes)], () => {
+    expect run_command("menu -", input: `{}`) == refusal(1, "in the menu, at {path}: is needed")
+  })
+}
+
 test "a first visit gets the set that's kept for one" with scenarios {
   order = sample_order.replace(`"artist"`, `"first_visit": true, "artist"`)
   with_tool(() => {
