@@ -98,5 +98,6 @@ Only tested:
 - Writing the lines, the totals and the comparison out as text (src/receipt.stet). Whole receipts are
   compared with those of a model that tries every possibility.
 - Reading JSON, the command's messages and its exit codes.
+- Adding the library to another project, and calling it from there.
 - Which mistake a refusal names, and which reason is shown when several rule a set out.
 - Speed, on a design of 200,000 layers.
