@@ -1,31 +1,19 @@
 # Notes
 
 ## Open questions about the spec
-- **Are the menu's prices before tax?** They are taken to be. Tax is added once, to the whole bill,
-  and a fraction of a yen is dropped. A salon whose prices already include tax sets its rate to 0.
-  Its total is then right, but its receipt says "Tax ¥0" and "before tax". The alternative is a menu
-  setting for prices that include tax, with the tax shown as a part of the total.
-- **What makes a set eligible?** The spec doesn't say, so each set states its own conditions: first
-  visits only, a limit on colors, and decorations that it can't be combined with.
-- **Does a set count layers or nails?** Layers. "Two paintings" covers two layers, even on one nail.
-  So an artist who enters two coats of one color on each nail uses up "ten colors" on one hand, and
-  the other hand is charged. The alternative is an allowance that counts nails.
-- **Are "extensions" longer nails or a longer visit?** Both are offered: an extension for each nail,
-  and extra time for the visit.
-- **Is the artist's surcharge a percentage?** It's taken to be a flat fee for naming an artist.
-- **Are two names that look alike the same name?** Not unless they're encoded alike. ゴ can be one
-  character, or コ and a mark. A menu can list both spellings at different prices, and an order in the
-  other spelling is refused. The alternative is to normalize names before comparing them.
-- **Which languages call the library?** Only Stet. Others can run the command, which prints text.
+None.
 
 ## Rules that must always hold
 1. Every layer on every nail is either covered by the set or charged once, at its menu price.
 2. A set covers no more than it includes, and is only given to a customer who is eligible for it.
 3. The customer gets the cheapest eligible set, with its included decorations used where they save
-   most, or individual prices if those are lower.
-4. Swapping the left and right hands never changes the price by a yen.
-5. The total is the design, removal, repairs, extensions, extra time and surcharge, each counted
-   once, plus tax.
+   most, or individual prices if those are lower. That's so whether or not prices include tax.
+4. Swapping the left and right hands never changes the total or the tax by a yen.
+5. The subtotal is the design, removal, repairs, extensions, extra time and surcharge, each counted
+   once. Tax is worked out once, on the whole bill, and a fraction of a yen is dropped.
+   - If the menu's prices include tax, the customer pays exactly the sum of the posted prices on the
+     receipt, and the tax shown is the part of that sum that is tax: total × rate ÷ (100 + rate).
+   - If they don't, the tax is subtotal × rate ÷ 100, and the customer pays it on top.
 6. The appointment is long enough for all the work, however it's billed.
 7. Nothing that's missing from the menu is priced by a guess or left out: the order is refused.
    Any other order gets a price.
@@ -33,6 +21,17 @@
 9. The comparison shows each set at its own lowest price, or with a true reason against it.
 
 ## Other rules
+- A menu's prices are before tax, unless its `prices_include_tax` is true. Then all of them include
+  tax, and the receipt says "Tax included", even of ¥0, and compares the sets "with tax".
+- `prices_include_tax` has no bearing on which set is chosen, which layers it covers, or how long the
+  appointment is.
+- Each set states its own conditions: first visits only, a limit on colors, and decorations that it
+  can't be combined with.
+- An allowance's `count` counts layers, even on one nail. A layer is one thing that the salon sells,
+  so a second coat that it doesn't charge for isn't entered.
+- Both an extension for a nail and extra time for the visit are offered.
+- The artist's surcharge is a flat fee.
+- Only Stet calls the library. Other languages use the command.
 - `receipt` prints a quote as it's given. If a caller changes its amounts, they aren't added up again.
 - A set wins a tie with individual prices, and the earlier set on the menu wins a tie with a later one.
 - An order gets at most one set, for both hands. What it doesn't use of an allowance is lost.
@@ -41,7 +40,8 @@
 - `max_colors` counts the different decorations of kind `color` on both hands, covered or not.
 - Extra time is charged by the started block, and the whole block is added to the appointment.
 - Layers may be stacked in any order, and repeated.
-- Names have to match exactly, in case and in character width.
+- Names have to match exactly, in case, in character width and in encoding. Two that look alike but
+  are encoded differently are different names.
 - An unknown or repeated field in the JSON is refused, and so is an allowance that lists no kinds or
   decorations.
 - If several things rule a set out, the reason shown is the first visit, or else the limit on colors,
