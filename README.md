@@ -19,6 +19,7 @@ order is refused, 2 for a wrong argument or a file that can't be read, and 3 if 
 Add it to your own Stet project with `stet add PATH_TO_THIS_FOLDER salon/nailprice`.
 `nailprice.quote(menu, order)` returns a `Quote`, or fails with a `MenuError` or an `OrderError`.
 `nailprice.receipt(quote)` writes one out. [nailprice.stet](nailprice.stet) lists the types.
+Other languages use the command.
 
 ```stet
 import salon/nailprice { Allowance, Decoration, Hand, Menu, Nail, Order, SetMenu }
@@ -61,8 +62,11 @@ The JSON has the same fields as the library's types. Prices are whole yen, befor
 | Order | |
 |-|-|
 | `left`, `right` | Each has a `thumb`, `index`, `middle`, `ring` and `little` nail. One that's left out gets nothing. |
-| a nail | Its `layers`, from the bottom up, with one for each stone. `existing` names a removal, `damage` a repair, and `extension` an extension. |
+| a nail | Its `layers`, from the bottom up, with one for each stone. A layer is one thing that the salon sells, and an allowance's `count` counts layers, so don't enter a second coat that the salon doesn't charge for. `existing` names a removal, `damage` a repair, and `extension` an extension. |
 | `first_visit`, `artist`, `extra_minutes` | For the whole visit. |
+
+Names have to match exactly. Two that look alike but are encoded differently, such as ゴ as one
+character and as コ with a mark, are different names.
 
 ## What's proved, and what's tested
 
