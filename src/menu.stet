@@ -1,4 +1,4 @@
-// What a salon sells. All prices are in whole yen, before tax.
+// What a salon sells. All prices are in whole yen, and before tax unless the menu says otherwise.
 import json { Json }
 
 pub type Yen = Int where 0 <= it
@@ -57,6 +57,7 @@ pub data Menu {
   artists: List<Artist> = [],
   extra_time: TimeBlock? = none,
   tax_percent: Percent = 10,
+  prices_include_tax: Bool = false,
   base_minutes: Minutes = 0,  // What every visit takes, such as consultation and preparation.
   slot_minutes: Period = 1,   // Appointments are booked in multiples of this.
 }

@@ -3,7 +3,7 @@
 import random { Rng }
 import ./menu { Allowance, Artist, Decoration, Kind, Menu, Service, SetMenu, TimeBlock }
 import ./order { Hand, Nail, Order }
-import ./pricing { quote }
+import ./pricing { Quote, quote }
 import ./receipt { receipt }
 
 // There are few names and few prices, so that overlaps and ties are common.
@@ -36,7 +36,7 @@ fn random_set(edit rng: Rng, name: Str) -> SetMenu {
   }
 }
 
-fn random_menu(edit rng: Rng) -> Menu {
+fn random_menu(edit rng: Rng, prices_include_tax: Bool = false) -> Menu {
   Menu {
     decorations: names.map(name => Decoration {
       name,
@@ -51,6 +51,7 @@ fn random_menu(edit rng: Rng) -> Menu {
     artists: names.map(name => Artist { name, surcharge: rng.below(999) }),
     extra_time: TimeBlock { minutes: 1 + rng.below(20), price: rng.below(999) },
     tax_percent: rng.below(21),
+    prices_include_tax,
     base_minutes: rng.below(30),
     slot_minutes: 1 + rng.below(30),
   }
@@ -130,7 +131,7 @@ const places: List<Text> = ["left", "right"].flat_map(
 fn yen(amount: Int) -> Text { "¥{amount.with_commas()}" }
 
 // The receipt has " | " between its columns.
-data Expected { set: Text?, total: Int, minutes: Int, receipt: List<Text> }
+data Expected { set: Text?, tax: Int, total: Int, minutes: Int, receipt: List<Text> }
 
 fn model(salon: Menu, wanted: Order) -> Expected {
   nails = nails_of(wanted.left) + nails_of(wanted.right)
@@ -195,11 +196,13 @@ fn model(salon: Menu, wanted: Order) -> Expected {
   minutes += services.sum(service => service.minutes)
   while minutes % salon.slot_minutes != 0 { minutes += 1 }
 
-  total = price * (100 + salon.tax_percent) / 100
-  rows += ["", "Subtotal | {yen(price)}", "Tax | {yen(total - price)}", "Total | {yen(total)}"]
+  rate = salon.tax_percent
+  total = if salon.prices_include_tax { price } else { price * (100 + rate) / 100 }
+  tax = if salon.prices_include_tax { total * rate / (100 + rate) } else { total - price }
+  rows += ["", "Subtotal | {yen(price)}", "Tax | {yen(tax)}", "Total | {yen(total)}"]
   rows.push("Appointment | {minutes} min")
   if not comparison.is_empty() { rows += ["", "This design under each set, before tax:"] }
-  Expected { set: chosen?.name, total, minutes, receipt: rows + comparison }
+  Expected { set: chosen?.name, tax, total, minutes, receipt: rows + comparison }
 }
 
 fn columns(line: Str) -> Text {
@@ -207,17 +210,31 @@ fn columns(line: Str) -> Text {
 }
 
 test "a quote matches the model, with the hands either way round" {
+  prices_include_tax = each(false, true)
   var rng = random.new(7)
   for _ in 0..2000 {
-    salon = random_menu(edit rng)
+    salon = random_menu(edit rng, prices_include_tax)
     wanted = random_order(edit rng)
     expected = model(salon, wanted)
     for either in [wanted, wanted.with_hands_swapped()] {
       priced = quote(salon, either)
       expect priced.bill.design.set?.name == expected.set
+      expect priced.tax == expected.tax
       expect priced.total == expected.total
       expect priced.minutes == expected.minutes
     }
+  }
+}
+
+test "whether prices include tax has no bearing on the bill, the comparison or the appointment" {
+  var rng = random.new(9)
+  for _ in 0..500 {
+    salon = random_menu(edit rng, prices_include_tax: false)
+    wanted = random_order(edit rng)
+    added = quote(salon, wanted)
+    included = quote(Menu { ..salon, prices_include_tax: true }, wanted)
+    expect included
+      == Quote { ..added, tax: included.tax, total: added.subtotal, prices_include_tax: true }
   }
 }
 

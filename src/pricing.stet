@@ -2,7 +2,7 @@
 must only panic explicitly
 
 import ./cover { Layer, owed }
-import ./menu { Artist, Menu, Minutes, Percent, Period, Section, Service, Total }
+import ./menu { Artist, Menu, Minutes, Period, Section, Service, Total }
 import ./order { Finger, Order, Request, Side }
 import ./rules
 import ./sets { Design, Offer, agrees_with, compares, cost, is_allowed, is_cheapest, is_in_turn }
@@ -32,6 +32,9 @@ pub data Quote {
   tax: Total,
   total: Total,    // What the customer pays, with tax.
   minutes: Total,  // How long an appointment to book.
+
+  // If so, the tax is already in the bill, the offers and the subtotal.
+  prices_include_tax: Bool = false,
 }
 
 // The order asks for something that the salon doesn't sell.
@@ -73,11 +76,17 @@ pub fn quote(menu: Menu, order: Order) -> Quote {
     result.subtotal == cost(result.bill.design) + rules.price_of_extras(menu, order)
   }
 
-  claim if succeeds {
+  claim if succeeds and not menu.prices_include_tax {
     result.total == result.subtotal * (100 + menu.tax_percent) / 100
+      and result.total == result.subtotal + result.tax
   }
 
-  claim if succeeds { result.total == result.subtotal + result.tax }
+  claim if succeeds and menu.prices_include_tax {
+    result.total == result.subtotal
+      and result.tax == result.total * menu.tax_percent / (100 + menu.tax_percent)
+  }
+
+  claim if succeeds { result.prices_include_tax == menu.prices_include_tax }
   claim if succeeds { rules.is_booked_for(result.minutes, menu, order) }
 
   // Whatever the sets say, the salon never pays the customer, and a set never costs extra.
@@ -117,9 +126,9 @@ pub fn quote(menu: Menu, order: Order) -> Quote {
   }
 
   subtotal = bill.subtotal()
-  tax = tax_on(subtotal, menu.tax_percent)
+  (tax, total) = tax_and_total(subtotal, menu)
   minutes = whole_slots(menu.base_minutes + bill.minutes(), menu.slot_minutes)
-  Quote { bill, offers, subtotal, tax, total: subtotal + tax, minutes }
+  Quote { bill, offers, subtotal, tax, total, minutes, prices_include_tax: menu.prices_include_tax }
 }
 
 fn Bill.subtotal(self) -> Total {
@@ -135,10 +144,13 @@ fn care_price(care: [Care]) -> Total {
   care.sum(item => i128(item.service.price))
 }
 
-fn tax_on(subtotal: Total, percent: Percent) -> Total {
+fn tax_and_total(subtotal: Total, menu: Menu) -> (Total, Total) {
   require 0 <= subtotal <= 1 << 120
 
-  subtotal * percent / 100
+  percent = menu.tax_percent
+  if menu.prices_include_tax { return (subtotal * percent / (100 + percent), subtotal) }
+  tax = subtotal * percent / 100
+  (tax, subtotal + tax)
 }
 
 // A layer takes just as long to paint when a set pays for it.

@@ -98,6 +98,49 @@ test "tax is rounded down once, on the whole bill" {
   expect quote(Menu { ..odd, tax_percent: 0 }, on_thumb(["dot", "dot"])).total == 38
 }
 
+// Its prices include 10% tax.
+const posted = Menu {
+  decorations: [
+    Decoration { name: "red", kind: :color, price: 660, minutes: 3 },
+    Decoration { name: "pearl", kind: :stone, price: 100, minutes: 1 },
+  ],
+  sets: [
+    SetMenu { name: "Plain", price: 4980, includes: [Allowance { count: 10, kinds: [:color] }] },
+  ],
+  prices_include_tax: true,
+}
+
+const red_with_pearls = Hand {
+  ..Hand.all(Nail { layers: ["red"] }),
+  ring: Nail { layers: ["red", "pearl", "pearl", "pearl"] },
+}
+
+test "prices that include tax are paid as posted, and others have it added" {
+  (menu, tax, total) = each(
+    (posted, 507, 5580),
+    (Menu { ..posted, tax_percent: 8 }, 413, 5580),
+    (Menu { ..posted, tax_percent: 0 }, 0, 5580),
+    (Menu { ..posted, tax_percent: 100 }, 2790, 5580),
+    (Menu { ..posted, prices_include_tax: false }, 558, 6138),
+    (Menu { decorations: posted.decorations, sets: posted.sets }, 558, 6138),
+  )
+
+  priced = quote(menu, Order { left: red_with_pearls, right: red_with_pearls })
+  expect priced.bill.design.set?.name == "Plain"
+  expect priced.offers == [Offer { set: "Plain", outcome: :priced(5580) }]
+  expect priced.subtotal == 5580
+  expect priced.tax == tax
+  expect priced.total == total
+  expect priced.minutes == 36
+}
+
+test "the tax that's included is rounded down once, on the whole bill" {
+  (pearls, tax) = each((0, 0), (1, 9), (10, 90), (11, 100), (12, 109))
+  priced = quote(posted, on_thumb(List.filled(pearls, "pearl")))
+  expect priced.total == 100 * pearls
+  expect priced.tax == tax
+}
+
 test "care, an artist or time that the salon doesn't offer is refused" {
   expect quote(Menu { ..salon, removals: [] }, full_visit) fails :not_on_menu(:removal, "gel")
   expect quote(Menu { ..salon, repairs: [] }, full_visit) fails :not_on_menu(:repair, "crack")
@@ -140,6 +183,10 @@ test "the largest prices add up exactly" {
 
   order = Order { ..on_thumb(["gem", "gem"]), extra_minutes: 1 << 56 }
   expect quote(dearest, order).total == i128(Int.max_value()) * ((1 << 56) + 2) * 2
+
+  included = quote(Menu { ..dearest, prices_include_tax: true }, order)
+  expect included.total == i128(Int.max_value()) * ((1 << 56) + 2)
+  expect included.tax * 2 == included.total
 }
 
 test "the appointment has time for every layer, all the care and the blocks that were bought" {

@@ -78,7 +78,7 @@ pub spec fn list_price(menu: Menu, order: Order) -> Int {
   order.wanted(:layers).sum(name => menu.decoration(name)?.price else 0)
 }
 
-// All that's added to the design's price, before tax.
+// All that's added to the design's price, at the menu's prices.
 pub spec fn price_of_extras(menu: Menu, order: Order) -> Int {
   price_of(menu.removals, order.wanted(:removal))
     + price_of(menu.repairs, order.wanted(:repair))
