@@ -36,7 +36,7 @@ fn random_set(edit rng: Rng, name: Str) -> SetMenu {
   }
 }
 
-fn random_menu(edit rng: Rng, prices_include_tax: Bool = false) -> Menu {
+fn random_menu(edit rng: Rng, prices_include_tax: Bool) -> Menu {
   Menu {
     decorations: names.map(name => Decoration {
       name,
@@ -199,9 +199,15 @@ fn model(salon: Menu, wanted: Order) -> Expected {
   rate = salon.tax_percent
   total = if salon.prices_include_tax { price } else { price * (100 + rate) / 100 }
   tax = if salon.prices_include_tax { total * rate / (100 + rate) } else { total - price }
-  rows += ["", "Subtotal | {yen(price)}", "Tax | {yen(tax)}", "Total | {yen(total)}"]
+  (tax_label, heading) = if salon.prices_include_tax {
+    ("Tax included", "This design under each set, with tax:")
+  } else {
+    ("Tax", "This design under each set, before tax:")
+  }
+
+  rows += ["", "Subtotal | {yen(price)}", "{tax_label} | {yen(tax)}", "Total | {yen(total)}"]
   rows.push("Appointment | {minutes} min")
-  if not comparison.is_empty() { rows += ["", "This design under each set, before tax:"] }
+  if not comparison.is_empty() { rows += ["", heading] }
   Expected { set: chosen?.name, tax, total, minutes, receipt: rows + comparison }
 }
 
@@ -239,9 +245,10 @@ test "whether prices include tax has no bearing on the bill, the comparison or t
 }
 
 test "every line of the printed receipt matches the model" {
+  prices_include_tax = each(false, true)
   var rng = random.new(8)
   for _ in 0..1000 {
-    salon = random_menu(edit rng)
+    salon = random_menu(edit rng, prices_include_tax)
     wanted = random_order(edit rng)
     expect receipt(quote(salon, wanted)).lines().map(columns) == model(salon, wanted).receipt
   }

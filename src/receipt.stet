@@ -13,7 +13,7 @@ pub fn receipt(quote: Quote) -> Text {
   totals: List<Row> = [
     [],
     ["Subtotal", "", yen(quote.subtotal)],
-    ["Tax", "", yen(quote.tax)],
+    [if quote.prices_include_tax { "Tax included" } else { "Tax" }, "", yen(quote.tax)],
     ["Total", "", yen(quote.total)],
     ["Appointment", "", "{quote.minutes} min"],
   ]
@@ -21,7 +21,8 @@ pub fn receipt(quote: Quote) -> Text {
   var text = unicode.format_table(itemize(quote.bill).map(row) + totals, [:left, :left, :right])
   if not quote.offers.is_empty() {
     offers: List<Row> = quote.offers.map(offer => [offer.set, describe(offer.outcome)])
-    text += "\nThis design under each set, before tax:\n" + unicode.format_table(offers, [])
+    basis = if quote.prices_include_tax { "with tax" } else { "before tax" }
+    text += "\nThis design under each set, {basis}:\n" + unicode.format_table(offers, [])
   }
 
   text

@@ -112,3 +112,104 @@ test "a first visit gets the set that's kept for one" with scenarios {
       == ["Set", "Trial", "¥3,500"]
   })
 }
+
+const posted_menu: Str = `
+  {
+    SETTINGS
+    "decorations": [
+      {"name": "red", "kind": "color", "price": 660, "minutes": 3},
+      {"name": "pearl", "kind": "stone", "price": 100, "minutes": 1}
+    ],
+    "sets": [{"name": "Plain", "price": 4980, "includes": [{"count": 10, "kinds": ["color"]}]}]
+  }
+  `
+
+const red_with_pearls: Str = `
+  {
+    "thumb": {"layers": ["red"]},
+    "index": {"layers": ["red"]},
+    "middle": {"layers": ["red"]},
+    "ring": {"layers": ["red", "pearl", "pearl", "pearl"]},
+    "little": {"layers": ["red"]}
+  }
+  `
+
+// `settings` are the menu's other fields, each with a comma after it.
+fn with_posted_menu(settings: Str, scene: fn()) {
+  salon = posted_menu.replace("SETTINGS", settings)
+  scenarios.run(main, autostart: false, files: [("menu", salon.bytes)], scene)
+}
+
+test "the receipt shows prices that include tax as they're posted" with scenarios {
+  expected = """
+    left thumb    red     ¥660
+    left thumb    pearl   ¥100
+
+    Subtotal              ¥760
+    Tax included           ¥69
+    Total                 ¥760
+    Appointment          4 min
+
+    This design under each set, with tax:
+    Plain  ¥5,080
+
+    """
+
+  with_posted_menu(`"prices_include_tax": true,`, () => {
+    expect run_command("menu -", input: `{"left": {"thumb": {"layers": ["red", "pearl"]}}}`)
+      == CommandResult { stdout: expected }
+  })
+}
+
+// The receipt's last lines, with one space between their columns.
+fn last_rows(printed: Str, count: Size) -> List<Text> {
+  printed.lines().last_items(count).map(line => line.words().list().join(" "))
+}
+
+test "the receipt says whether tax is included, even when there's none" with scenarios {
+  (settings, tax, total, basis) = each(
+    (`"prices_include_tax": true,`, "Tax included ¥507", "¥5,580", "with tax"),
+    (`"prices_include_tax": true, "tax_percent": 8,`, "Tax included ¥413", "¥5,580", "with tax"),
+    (`"prices_include_tax": true, "tax_percent": 0,`, "Tax included ¥0", "¥5,580", "with tax"),
+    (`"prices_include_tax": false,`, "Tax ¥558", "¥6,138", "before tax"),
+    ("", "Tax ¥558", "¥6,138", "before tax"),
+  )
+
+  order = `{"left": HAND, "right": HAND}`.replace("HAND", red_with_pearls)
+  with_posted_menu(settings, () => {
+    printed = run_command("menu -", input: order).stdout
+    expect last_rows(printed, 7) == [
+      "Subtotal ¥5,580",
+      tax,
+      "Total {total}",
+      "Appointment 36 min",
+      "",
+      "This design under each set, {basis}:",
+      "Plain ¥5,580",
+    ]
+  })
+}
+
+test "the sample order has the same lines when the sample prices include tax" with scenarios {
+  salon = sample_menu.replace(`"tax_percent"`, `"prices_include_tax": true, "tax_percent"`)
+  scenarios.run(main, autostart: false, files: [("menu", salon.bytes)], () => {
+    printed = run_command("menu -", input: sample_order).stdout
+    expect printed.lines()[..21] == sample_receipt.lines()[..21]
+    expect last_rows(printed, 10)[..4]
+      == ["Subtotal ¥9,850", "Tax included ¥895", "Total ¥9,850", "Appointment 120 min"]
+  })
+}
+
+test "prices_include_tax has to be true or false" with scenarios {
+  (value, reason) = each(
+    (`"yes"`, "must be true or false"),
+    (`"true"`, "must be true or false"),
+    ("1", "must be true or false"),
+    ("null", "is null"),
+  )
+
+  with_posted_menu("\"prices_include_tax\": {value},", () => {
+    expect run_command("menu -", input: `{}`)
+      == refusal(1, "in the menu, at prices_include_tax: {reason}")
+  })
+}
