@@ -94,6 +94,11 @@ pub fn quote(menu: Menu, order: Order) -> Quote {
     0 <= cost(result.bill.design) <= rules.list_price(menu, order)
   }
 
+  // Either way, the tax is never negative, nor more than the rate on what the salon keeps.
+  claim if succeeds {
+    0 <= 100 * result.tax <= menu.tax_percent * (result.total - result.tax)
+  }
+
   if menu.mistake() is some(mistake) { fail mistake }
   layers = look_up_layers(menu, order.requests(:layers))
   prove owed(layers) == rules.list_price(menu, order) by {

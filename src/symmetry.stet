@@ -5,7 +5,7 @@ import ./order { Order }
 import ./pricing { quote }
 import ./rules { lists_every_layer, minutes_of_work, price_of_extras }
 
-// Either both ways round are refused, or both have the same price and the same length.
+// Either both ways round are refused, or both have the same price, tax and length.
 pub fn swapping_hands_changes_nothing(menu: Menu, order: Order) -> Bool {
   claim result
 
@@ -23,7 +23,7 @@ pub fn swapping_hands_changes_nothing(menu: Menu, order: Order) -> Bool {
   )
   prove price_of_extras(menu, order) == price_of_extras(menu, swapped)
   prove minutes_of_work(menu, order) == minutes_of_work(menu, swapped)
-  first.total == second.total and first.minutes == second.minutes
+  first.total == second.total and first.tax == second.tax and first.minutes == second.minutes
 }
 
 proof fn decorations_are_the_same(
