@@ -2,8 +2,8 @@
 
 A library that prices a manicure finger by finger, and a small command that drives it. It tries each
 of a salon's set menus, uses the included decorations where they save most, and prices the rest
-individually. Then it adds removal, repairs, extensions, extra time, the artist's surcharge and tax,
-and says how long an appointment to book.
+individually. Then it adds removal, repairs, extensions, extra time, the artist's surcharge and any
+tax that the prices don't already include, and says how long an appointment to book.
 
 ## The command
 
@@ -45,8 +45,8 @@ test "ten red nails and a pearl" {
 
 ## Menus and orders
 
-The JSON has the same fields as the library's types. Prices are whole yen, before tax. Only a menu's
-`decorations` is required.
+The JSON has the same fields as the library's types. Prices are whole yen, and before tax unless the
+menu says otherwise. Only a menu's `decorations` is required.
 
 | Menu | |
 |-|-|
@@ -57,6 +57,7 @@ The JSON has the same fields as the library's types. Prices are whole yen, befor
 | `artists` | Each has a `name` and a `surcharge`. |
 | `extra_time` | The `minutes` and `price` of one block. |
 | `tax_percent` | From 0 to 100. It's 10 if it's left out. |
+| `prices_include_tax` | If it's true, every price on the menu includes tax, and the total equals the subtotal. The tax is then the part of the total that is tax, total × rate ÷ (100 + rate), and the receipt calls it "Tax included". It's false if it's left out, and tax is added to the subtotal. |
 | `base_minutes`, `slot_minutes` | What every visit takes (0), and the unit in which time is booked (1). |
 
 | Order | |
@@ -84,9 +85,12 @@ Proved of `quote`, for every menu and order:
 - A charged layer could only have been covered by leaving out a dearer one, or an earlier one of the
   same price.
 - The comparison has each set once, at its own lowest price or with a true reason against it.
-- The total is that design, the nails' care, extra time and the surcharge, plus tax. It can't overflow.
+- The subtotal is that design, the nails' care, extra time and the surcharge. No amount can overflow.
+- If prices include tax, the total is the subtotal, and the tax is total × rate ÷ (100 + rate). If they
+  don't, the total is the subtotal plus tax at the menu's rate. Either way, a fraction of a yen is
+  dropped once, and the tax is never negative or more than the rate on what the salon keeps.
 - The appointment is the fewest whole slots that hold all the work.
-- Swapping the hands changes neither the total, nor the length, nor whether the order is refused.
+- Swapping the hands changes neither the total, the tax, the length, nor whether the order is refused.
 
 Proved of the receipt's lines (src/lines.stet): the set, each layer, removal, repair and extension,
 the extra time and the artist have one line each, with the bill's finger, name and price. A covered
@@ -101,6 +105,8 @@ Only tested:
 
 - Writing the lines, the totals and the comparison out as text (src/receipt.stet). Whole receipts are
   compared with those of a model that tries every possibility.
+- That a menu gives the same bill, comparison and length with `prices_include_tax` true as with it
+  false. The rules above are proved for both.
 - Reading JSON, the command's messages and its exit codes.
 - Adding the library to another project, and calling it from there.
 - Which mistake a refusal names, and which reason is shown when several rule a set out.
