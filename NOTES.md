@@ -6,8 +6,11 @@ None.
 ## Rules that must always hold
 1. Every layer on every nail is either covered by the set or charged once, at its menu price.
 2. A set covers no more than it includes, and is only given to a customer who is eligible for it.
+   It never covers more on a nail than it includes there, and its art is never spread over more nails
+   than it sells.
 3. The customer gets the cheapest eligible set, with its included decorations used where they save
-   most, or individual prices if those are lower. That's so whether or not prices include tax.
+   most, or individual prices if those are lower. No other choice of art nails would cost less. That's
+   so whether or not prices include tax.
 4. Swapping the left and right hands never changes the total or the tax by a yen.
 5. The subtotal is the design, removal, repairs, extensions, extra time and surcharge, each counted
    once. Tax is worked out once, on the whole bill, and a fraction of a yen is dropped.
@@ -29,13 +32,20 @@ None.
   can't be combined with.
 - An allowance's `count` counts layers, even on one nail. A layer is one thing that the salon sells,
   so a second coat that it doesn't charge for isn't entered.
+- A menu is refused if a set has an `art_nail` allowance and no art nails, or art nails and no such
+  allowance, even if the customer isn't eligible for that set.
 - Both an extension for a nail and extra time for the visit are offered.
 - The artist's surcharge is a flat fee.
 - Only Stet calls the library. Other languages use the command.
 - `receipt` prints a quote as it's given. If a caller changes its amounts, they aren't added up again.
 - A set wins a tie with individual prices, and the earlier set on the menu wins a tie with a later one.
-- An order gets at most one set, for both hands. What it doesn't use of an allowance is lost.
-- Of equally priced layers, the earlier is covered first, from the left thumb to the right little finger.
+- An order gets at most one set, for both hands. What it doesn't use of an allowance is lost, and what
+  one nail doesn't use never moves to another.
+- Of equally cheap choices of art nails, the one with the fewest nails is taken, which may be none. Then
+  it's the one whose first nail is earliest, then whose second is, and so on, from the left thumb to the
+  right little finger.
+- With the art nails settled, the earlier of equally priced layers is covered first, in that same order.
+- The receipt has a row for each art nail, straight after the set's and in that order. It charges nothing.
 - A set never covers removal, repairs or extensions.
 - `max_colors` counts the different decorations of kind `color` on both hands, covered or not.
 - Extra time is charged by the started block, and the whole block is added to the appointment.
