@@ -2,12 +2,9 @@
 //
 // Allowances may overlap, so giving each layer the first one that fits can waste money. With "any
 // one painting" and "one flower", the flower has to leave the first for the French tip.
-import ./certificate
+import ./chart { Chart }
 import ./menu { Allowance, Decoration, Total, Yen }
 import ./order { Finger, Side }
-import ./search { run_search }
-import ./seating { seated }
-import ./ties
 
 pub data Layer {
   side: Side,
@@ -89,8 +86,7 @@ pub spec fn loses_a_better_layer(rival: [Layer], layers: [Layer], than: Int) -> 
   }
 }
 
-// Returns the same layers, covered so that the least is left to pay. The certificate shows that
-// it's the least, and the search's claims show that the certificate is always accepted.
+// Returns the same layers, covered so that the least is left to pay.
 pub fn best_cover(layers: [Layer], allowances: [Allowance]) -> List<Layer> {
   claim never panics
   claim terminates
@@ -100,23 +96,6 @@ pub fn best_cover(layers: [Layer], allowances: [Allowance]) -> List<Layer> {
     if same_decorations(rival, layers) and fits(rival, allowances) { owed(result) <= owed(rival) }
   }
 
-  decorations = layers.map(layer => layer.decoration)
-  search = run_search(decorations, allowances)
-  var covered = List<Layer>()
-  for at, layer in layers {
-    covered.push(Layer { ..layer, covered_by: search.seating.homes[at] })
-  }
-
-  prove covered.map(layer => layer.decoration) == decorations
-  prove covered.map(layer => layer.covered_by) == search.seating.homes
-  prove every at in 0..allowances.size { drawn(covered, at) == seated(search.seating.homes, at) }
-  proof ties.search_covers_in_turn(search, covered)
-  rates: List<Yen> =
-    search.turned_away.map(loser => if loser is some(at) { decorations[at].price } else { 0 })
-  prove certificate.is_in_balance(covered, allowances, rates)
-  if not certificate.shows_cheapest(covered, allowances, rates) {
-    panic("the search always finds a cheapest cover")
-  }
-
-  covered
+  chart = Chart.new(layers, allowances)
+  chart.cover(chart.best_seats())
 }

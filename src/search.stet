@@ -1,41 +1,41 @@
-// Searches for the cheapest cover. Layers and allowances are named by their positions.
+// Searches for the cheapest cover. Layers and quotas are named by their positions.
 part proofs/search
 
-import ./menu { Allowance, Decoration }
+import ./quotas { Piece, Quota }
 import ./seating { Seating, is_at, seated }
 
 // A cover under construction.
 pub data Search {
-  allowances: [Allowance],
+  quotas: [Quota],
   seating: Seating,
-  // For each allowance, the first layer that it had no way to make room for. Once that has
+  // For each quota, the first layer that it had no way to make room for. Once that has
   // happened it can never make room, so later layers pass it by.
   turned_away: List<Size?>,
 }
 
-// How the search for one layer's place reached an allowance.
+// How the search for one layer's place reached a quota.
 data Arrival {
   mover: Size,  // The layer that would move into it.
   turn: Size,   // Its position in the queue.
 }
 
-// The allowances that have been reached: how each one was, and in what order.
+// The quotas that have been reached: how each one was, and in what order.
 data Trail { arrivals: List<Arrival?>, queue: List<Size> }
 
 // Places the dearest layers first. A layer that has a place may be moved, but never loses it.
-pub fn run_search(decorations: [Decoration], allowances: [Allowance]) -> Search {
+pub fn run_search(pieces: [Piece], quotas: [Quota]) -> Search {
   claim never panics
   claim terminates
-  claim result.seating.decorations == decorations and result.allowances == allowances
+  claim result.seating.pieces == pieces and result.quotas == quotas
   claim result.is_finished()
 
   var search = Search {
-    allowances,
-    seating: Seating.new(decorations, allowances.size),
-    turned_away: List.filled(allowances.size, none),
+    quotas,
+    seating: Seating.new(pieces, quotas.size),
+    turned_away: List.filled(quotas.size, none),
   }
 
-  order = dearest_first(decorations)
+  order = dearest_first(pieces)
   for done, layer in order {
     // The layers that have been tried are settled, and outrank all the rest.
     invariant search.is_valid()
@@ -48,16 +48,16 @@ pub fn run_search(decorations: [Decoration], allowances: [Allowance]) -> Search 
   search
 }
 
-fn dearest_first(decorations: [Decoration]) -> List<Size> {
+fn dearest_first(pieces: [Piece]) -> List<Size> {
   claim never panics
-  claim every layer in result { layer < decorations.size }
-  claim every layer in 0..decorations.size { result.has(layer) }
+  claim every layer in result { layer < pieces.size }
+  claim every layer in 0..pieces.size { result.has(layer) }
   claim every j in 0..result.size {
-    every i in 0..j { outranks(decorations, result[i], result[j]) }
+    every i in 0..j { outranks(pieces, result[i], result[j]) }
   }
 
-  var order: List<Size> = List.filled_by(decorations.size, at => at)
-  order.sort_by_int(at => -decorations[at].price)
+  var order: List<Size> = List.filled_by(pieces.size, at => at)
+  order.sort_by_int(at => -pieces[at].price)
   order
 }
 
@@ -65,19 +65,19 @@ fn Search.place(edit self, layer: Size) {
   proved require @is_valid() and @is_ready_for(layer)
   claim never panics
   claim terminates
-  claim @seating.decorations == old @seating.decorations and @allowances == old @allowances
+  claim @seating.pieces == old @seating.pieces and @quotas == old @quotas
   claim @is_valid() and @is_decided(layer)
   claim every other: Size {
     if (old self).is_decided(other) { @is_decided(other) }
   }
 
   claim every other: Size {
-    if (old self).is_ready_for(other) and outranks(@seating.decorations, layer, other) {
+    if (old self).is_ready_for(other) and outranks(@seating.pieces, layer, other) {
       @is_ready_for(other)
     }
   }
 
-  var trail = Trail { arrivals: List.filled(@allowances.size, none), queue: [] }
+  var trail = Trail { arrivals: List.filled(@quotas.size, none), queue: [] }
   if @find_room(layer, edit trail) is some(roomy) {
     @shift_into(roomy, trail, layer)
   } else {
@@ -85,7 +85,7 @@ fn Search.place(edit self, layer: Size) {
   }
 }
 
-// Looks, breadth first, for a chain of moves that ends at an allowance with room to spare.
+// Looks, breadth first, for a chain of moves that ends at a quota with room to spare.
 fn Search.find_room(self, layer: Size, edit trail: Trail) -> Size? {
   proved require @is_valid() and @is_ready_for(layer)
   proved require @is_trail(trail, layer) and trail.queue.is_empty()
@@ -99,16 +99,16 @@ fn Search.find_room(self, layer: Size, edit trail: Trail) -> Size? {
   while turn < trail.queue.size {
     invariant @is_trail(trail, layer) and @are_full(trail) and turn <= trail.queue.size
     invariant @has_tried_members(trail, turn)
-    decreases @allowances.size - turn
+    decreases @quotas.size - turn
 
     full = trail.queue[turn]
     movers = @seating.movers(full)
     for done, mover in movers {
       invariant @is_trail(trail, layer) and @are_full(trail)
       invariant turn < trail.queue.size and trail.queue[turn] == full
-      invariant @has_tried(trail, @seating.decorations[layer])
+      invariant @has_tried(trail, @seating.pieces[layer])
       invariant @has_tried_members(trail, turn)
-      invariant every at in 0..done { @has_tried(trail, @seating.decorations[movers[at]]) }
+      invariant every at in 0..done { @has_tried(trail, @seating.pieces[movers[at]]) }
 
       if @try_moving(mover, edit trail, layer) is some(roomy) { return roomy }
     }
@@ -119,7 +119,7 @@ fn Search.find_room(self, layer: Size, edit trail: Trail) -> Size? {
   none
 }
 
-// Adds each allowance that the mover could go to, and stops at one that has room. The mover would
+// Adds each quota that the mover could go to, and stops at one that has room. The mover would
 // be making way for `layer`, or is `layer` itself.
 fn Search.try_moving(self, mover: Size, edit trail: Trail, layer: Size) -> Size? {
   proved require @is_valid() and @is_trail(trail, layer) and @are_full(trail)
@@ -130,33 +130,33 @@ fn Search.try_moving(self, mover: Size, edit trail: Trail, layer: Size) -> Size?
   claim if result is some(roomy) {
     @has_room_in(trail, roomy)
   } else {
-    @are_full(trail) and @has_tried(trail, @seating.decorations[mover])
+    @are_full(trail) and @has_tried(trail, @seating.pieces[mover])
   }
 
-  for at, allowance in @allowances {
+  for at, quota in @quotas {
     invariant @is_trail(trail, layer) and extends(trail, old trail) and @are_full(trail)
     invariant every earlier in 0..at {
-      if @allowances[earlier].is_for(@seating.decorations[mover]) {
+      if @quotas[earlier].is_for(@seating.pieces[mover]) {
         @turned_away[earlier] is not none or trail.arrivals[earlier] is not none
       }
     }
 
     if @turned_away[at] is not none or trail.arrivals[at] is not none { continue }
-    if not allowance.admits(@seating.decorations[mover]) { continue }
+    if not quota.admits(@seating.pieces[mover]) { continue }
     trail.arrivals[at] = Arrival { mover, turn: trail.queue.size }
     trail.queue.push(at)
-    if @seating.used(at) < allowance.count { return at }
+    if @seating.used(at) < quota.count { return at }
   }
 
   none
 }
 
-// Makes a chain's moves, from the allowance that has room back to the layer that had no place.
+// Makes a chain's moves, from the quota that has room back to the layer that had no place.
 fn Search.shift_into(edit self, roomy: Size, trail: Trail, layer: Size) {
   proved require @is_valid() and @is_trail(trail, layer) and @has_room_in(trail, roomy)
   claim never panics
   claim terminates
-  claim @seating.decorations == old @seating.decorations and @allowances == old @allowances
+  claim @seating.pieces == old @seating.pieces and @quotas == old @quotas
   claim @is_valid() and @turned_away == old @turned_away
   claim every other in 0..@seating.homes.size {
     (@seating.homes[other] is none) == ((old @seating.homes)[other] is none and other != layer)
@@ -164,13 +164,13 @@ fn Search.shift_into(edit self, roomy: Size, trail: Trail, layer: Size) {
 
   var target = roomy
   loop {
-    invariant @seating.decorations == old @seating.decorations and @allowances == old @allowances
+    invariant @seating.pieces == old @seating.pieces and @quotas == old @quotas
     invariant @turned_away == old @turned_away
       and @is_shaped()
       and @fits()
       and @has_room_in(trail, target)
-    invariant every at in 0..@allowances.size {
-      if @turned_away[at] is not none { seated(@seating.homes, at) == @allowances[at].count }
+    invariant every at in 0..@quotas.size {
+      if @turned_away[at] is not none { seated(@seating.homes, at) == @quotas[at].count }
     }
 
     invariant every other in 0..@seating.homes.size {
@@ -179,7 +179,7 @@ fn Search.shift_into(edit self, roomy: Size, trail: Trail, layer: Size) {
           or @seating.homes[other] is some(at) and @turned_away[at] is none)
     }
 
-    invariant every at in 0..@allowances.size {
+    invariant every at in 0..@quotas.size {
       if trail.arrivals[at] is some(arrival) and arrival.turn <= turn_of(trail, target) {
         @can_arrive(trail, layer, arrival.mover, arrival.turn)
       }
@@ -187,28 +187,28 @@ fn Search.shift_into(edit self, roomy: Size, trail: Trail, layer: Size) {
 
     decreases turn_of(trail, target)
 
-    arrival = trail.arrivals[target] else panic("every allowance in a chain was reached by a layer")
+    arrival = trail.arrivals[target] else panic("every quota in a chain was reached by a layer")
     target = @seating.move(arrival.mover, target) else return
   }
 }
 
-// No chain led to room, so every allowance that was reached stays full for good.
+// No chain led to room, so every quota that was reached stays full for good.
 fn Search.turn_away(edit self, layer: Size, trail: Trail) {
   proved require @is_valid() and @is_ready_for(layer)
   proved require @is_trail(trail, layer) and @is_dead_end(trail, layer)
   claim never panics
-  claim identical(@seating, old @seating) and @allowances == old @allowances
-  claim @is_valid() and @is_shut_out(@seating.decorations[layer], layer)
-  claim every at in 0..@allowances.size {
+  claim identical(@seating, old @seating) and @quotas == old @quotas
+  claim @is_valid() and @is_shut_out(@seating.pieces[layer], layer)
+  claim every at in 0..@quotas.size {
     @turned_away[at] == (old @turned_away)[at]
       or ((old @turned_away)[at] is none and @turned_away[at] == some(layer))
   }
 
   for at, arrival in trail.arrivals {
     invariant identical(@seating, old @seating)
-      and @allowances == old @allowances
-      and @turned_away.size == @allowances.size
-    invariant every other in 0..@allowances.size {
+      and @quotas == old @quotas
+      and @turned_away.size == @quotas.size
+    invariant every other in 0..@quotas.size {
       @turned_away[other]
         == if other < at and trail.arrivals[other] is not none {
           some(layer)
@@ -222,11 +222,10 @@ fn Search.turn_away(edit self, layer: Size, trail: Trail) {
 }
 
 // The first layer is dearer than the second, or has the same price and is earlier.
-pub spec fn outranks(decorations: [Decoration], a: Int, b: Int) -> Bool {
-  0 <= a < decorations.size
-    and 0 <= b < decorations.size
-    and (decorations[a].price > decorations[b].price
-      or (decorations[a].price == decorations[b].price and a < b))
+pub spec fn outranks(pieces: [Piece], a: Int, b: Int) -> Bool {
+  0 <= a < pieces.size
+    and 0 <= b < pieces.size
+    and (pieces[a].price > pieces[b].price or (pieces[a].price == pieces[b].price and a < b))
 }
 
 pub spec fn Search.is_finished(self) -> Bool {
@@ -234,43 +233,42 @@ pub spec fn Search.is_finished(self) -> Bool {
 }
 
 spec fn Search.is_shaped(self) -> Bool {
-  @seating.allowance_count() == @allowances.size and @turned_away.size == @allowances.size
+  @seating.quota_count() == @quotas.size and @turned_away.size == @quotas.size
 }
 
 spec fn Search.fits(self) -> Bool {
   (every layer, home in @seating.homes {
     if home is some(at) {
-      at < @allowances.size and @allowances[at].is_for(@seating.decorations[layer])
+      at < @quotas.size and @quotas[at].is_for(@seating.pieces[layer])
     }
-  }) and every at, allowance in @allowances { seated(@seating.homes, at) <= allowance.count }
+  }) and every at, quota in @quotas { seated(@seating.homes, at) <= quota.count }
 }
 
-// An allowance that turned a layer away is full, of layers that outrank that one and had nowhere
+// A quota that turned a layer away is full, of layers that outrank that one and had nowhere
 // else to go.
 spec fn Search.is_valid(self) -> Bool {
   @is_shaped()
     and @fits()
-    and (every at in 0..@allowances.size {
+    and (every at in 0..@quotas.size {
       if @turned_away[at] is some(loser) {
-        loser < @seating.homes.size and seated(@seating.homes, at) == @allowances[at].count
+        loser < @seating.homes.size and seated(@seating.homes, at) == @quotas[at].count
       }
     })
     and every layer, home in @seating.homes {
       if home is some(at) and @turned_away[at] is some(loser) {
-        outranks(@seating.decorations, layer, loser)
-          and @is_shut_out(@seating.decorations[layer], loser)
+        outranks(@seating.pieces, layer, loser) and @is_shut_out(@seating.pieces[layer], loser)
       }
     }
 }
 
-// Each allowance that's for the decoration had turned a layer away by the time that `layer` was
+// Each quota that's for the piece had turned a layer away by the time that `layer` was
 // tried.
-spec fn Search.is_shut_out(self, decoration: Decoration, layer: Int) -> Bool {
-  every at, allowance in @allowances {
-    if allowance.is_for(decoration) {
+spec fn Search.is_shut_out(self, piece: Piece, layer: Int) -> Bool {
+  every at, quota in @quotas {
+    if quota.is_for(piece) {
       at < @turned_away.size
         and @turned_away[at] is some(loser)
-        and (loser == layer or outranks(@seating.decorations, loser, layer))
+        and (loser == layer or outranks(@seating.pieces, loser, layer))
     }
   }
 }
@@ -278,16 +276,16 @@ spec fn Search.is_shut_out(self, decoration: Decoration, layer: Int) -> Bool {
 // The layer is covered, or never can be.
 spec fn Search.is_decided(self, layer: Int) -> Bool {
   0 <= layer < @seating.homes.size
-    and (@seating.homes[layer] is not none or @is_shut_out(@seating.decorations[layer], layer))
+    and (@seating.homes[layer] is not none or @is_shut_out(@seating.pieces[layer], layer))
 }
 
 // All the layers that have been tried outrank this one.
 spec fn Search.is_ready_for(self, layer: Int) -> Bool {
   0 <= layer < @seating.homes.size
     and (every other, home in @seating.homes {
-      if home is not none { outranks(@seating.decorations, other, layer) }
+      if home is not none { outranks(@seating.pieces, other, layer) }
     })
     and every entry in @turned_away {
-      if entry is some(loser) { outranks(@seating.decorations, loser, layer) }
+      if entry is some(loser) { outranks(@seating.pieces, loser, layer) }
     }
 }

@@ -1,120 +1,116 @@
-// Keeps track of which allowance covers each layer. Both are named by their positions.
-import ./menu { Decoration }
+// Keeps track of which quota covers each layer. Both are named by their positions.
+import ./quotas { Piece }
 
 pub type Seating {
-  pub readonly decorations: [Decoration],  // One for each layer.
-  pub readonly homes: List<Size?>,         // For each layer, the allowance that covers it.
-  // For each allowance, the layers that it covers. Layers of one decoration can make the same
+  pub readonly pieces: [Piece],     // One for each layer.
+  pub readonly homes: List<Size?>,  // For each layer, the quota that covers it.
+  // For each quota, the layers that it covers. Layers with equal pieces can make the same
   // moves, so they're grouped, and only the last of each group is ever moved.
-  members: List<Map<Decoration, List<Size>>>,
+  members: List<Map<Piece, List<Size>>>,
 }
-  claim @homes.size == @decorations.size
+  claim @homes.size == @pieces.size
   claim every home in @homes {
     if home is some(at) { at < @members.size }
   }
-  claim every at in 0..@members.size { lists_members(@members[at], at, @decorations, @homes) }
+  claim every at in 0..@members.size { lists_members(@members[at], at, @pieces, @homes) }
 
-spec fn group_of(groups: Map<Decoration, List<Size>>, decoration: Decoration) -> [Size] {
-  if groups.get(decoration) is some(group) { group } else { [] }
+spec fn group_of(groups: Map<Piece, List<Size>>, piece: Piece) -> [Size] {
+  if groups.get(piece) is some(group) { group } else { [] }
 }
 
-// Each layer that the allowance covers is in its own decoration's group, once, and no other is.
+// Each layer that the quota covers is in its own piece's group, once, and no other is.
 spec fn lists_members(
-  groups: Map<Decoration, List<Size>>,
+  groups: Map<Piece, List<Size>>,
   at: Int,
-  decorations: [Decoration],
+  pieces: [Piece],
   homes: [Size?],
 ) -> Bool {
   groups.entry_list().sum(entry => entry.value.size) == seated(homes, at)
-    and every decoration: Decoration, layer: Size {
-      group_of(groups, decoration).count_of(layer) == Int(
+    and every piece: Piece, layer: Size {
+      group_of(groups, piece).count_of(layer) == Int(
         layer < homes.size
-          and layer < decorations.size
+          and layer < pieces.size
           and is_at(homes[layer], at)
-          and decorations[layer] == decoration
+          and pieces[layer] == piece
       )
     }
 }
 
-pub spec fn is_at(home: Size?, allowance: Int) -> Bool { home is some(at) and at == allowance }
+pub spec fn is_at(home: Size?, quota: Int) -> Bool { home is some(at) and at == quota }
 
-pub spec fn seated(homes: [Size?], allowance: Int) -> Int {
-  homes.count(home => is_at(home, allowance))
-}
+pub spec fn seated(homes: [Size?], quota: Int) -> Int { homes.count(home => is_at(home, quota)) }
 
-pub spec fn Seating.allowance_count(self) -> Int { @members.size }
+pub spec fn Seating.quota_count(self) -> Int { @members.size }
 
 pub spec fn Seating.can_move(self, layer: Size) -> Bool {
   layer < @homes.size
     and if @homes[layer] is some(at) {
-      group_of(@members[at], @decorations[layer]).last() == some(layer)
+      group_of(@members[at], @pieces[layer]).last() == some(layer)
     } else {
       true
     }
 }
 
-pub fn Seating.new(decorations: [Decoration], allowance_count: Size) -> Seating {
-  claim result.decorations == decorations and result.allowance_count() == allowance_count
+pub fn Seating.new(pieces: [Piece], quota_count: Size) -> Seating {
+  claim result.pieces == pieces and result.quota_count() == quota_count
   claim every home in result.homes { home is none }
 
   Seating {
-    decorations,
-    homes: List.filled(decorations.size, none),
-    members: List.filled(allowance_count, Map()),
+    pieces,
+    homes: List.filled(pieces.size, none),
+    members: List.filled(quota_count, Map()),
   }
 }
 
-pub fn Seating.used(self, allowance: Size) -> Int {
-  proved require allowance < @allowance_count()
+pub fn Seating.used(self, quota: Size) -> Int {
+  proved require quota < @quota_count()
   claim never panics
-  claim result == seated(@homes, allowance)
+  claim result == seated(@homes, quota)
 
-  @members[allowance].map((_, group) => group.size).sum()
+  @members[quota].map((_, group) => group.size).sum()
 }
 
-// One layer of each decoration that the allowance covers.
-pub fn Seating.movers(self, allowance: Size) -> List<Size> {
-  proved require allowance < @allowance_count()
+// One layer of each piece that the quota covers.
+pub fn Seating.movers(self, quota: Size) -> List<Size> {
+  proved require quota < @quota_count()
   claim never panics
-  claim every mover in result { @can_move(mover) and is_at(@homes[mover], allowance) }
+  claim every mover in result { @can_move(mover) and is_at(@homes[mover], quota) }
   claim every layer in 0..@homes.size {
-    if is_at(@homes[layer], allowance) {
-      any mover in result { @decorations[mover] == @decorations[layer] }
+    if is_at(@homes[layer], quota) {
+      any mover in result { @pieces[mover] == @pieces[layer] }
     }
   }
 
-  movers = @members[allowance].filter_map((_, group) => group.last())
+  movers = @members[quota].filter_map((_, group) => group.last())
   prove every layer in 0..@homes.size {
-    if is_at(@homes[layer], allowance) {
-      group_of(@members[allowance], @decorations[layer]).last() is some(mover)
+    if is_at(@homes[layer], quota) {
+      group_of(@members[quota], @pieces[layer]).last() is some(mover)
         and movers.has(mover)
-        and @decorations[mover] == @decorations[layer]
+        and @pieces[mover] == @pieces[layer]
     }
   } by {
-    spec group = group_of(@members[allowance], @decorations[layer])
+    spec group = group_of(@members[quota], @pieces[layer])
     prove group.count_of(group[group.size - 1]) > 0
   }
 
   movers
 }
 
-// Returns the allowance that the layer left, if it had one.
+// Returns the quota that the layer left, if it had one.
 pub fn Seating.move(edit self, layer: Size, target: Size) -> Size? {
-  proved require @can_move(layer)
-    and target < @allowance_count()
-    and not is_at(@homes[layer], target)
+  proved require @can_move(layer) and target < @quota_count() and not is_at(@homes[layer], target)
   claim never panics
   claim result == (old @homes)[layer] and @homes == (old @homes).with_item_at(layer, some(target))
-  claim @decorations == old @decorations and @allowance_count() == (old self).allowance_count()
+  claim @pieces == old @pieces and @quota_count() == (old self).quota_count()
   claim every other: Size {
     if (old self).can_move(other) and other != layer and not is_at(@homes[other], target) {
       @can_move(other)
     }
   }
 
-  @members[target].get_or_insert(@decorations[layer], []).push(layer)
+  @members[target].get_or_insert(@pieces[layer], []).push(layer)
   source = try replace(edit @homes[layer], some(target))
-  edit group = @members[source].get(@decorations[layer]) else panic("a covered layer is a member")
+  edit group = @members[source].get(@pieces[layer]) else panic("a covered layer is a member")
   _ = group.pop()
   source
 }

@@ -1,11 +1,11 @@
 // What holds of a trail while the search looks for one layer's place.
 part of search
 
-// The queue lists the allowances that have been reached, and a chain leads back from each to
+// The queue lists the quotas that have been reached, and a chain leads back from each to
 // `layer`.
 spec fn Search.is_trail(self, trail: Trail, layer: Size) -> Bool {
   @is_shaped()
-    and trail.arrivals.size == @allowances.size
+    and trail.arrivals.size == @quotas.size
     and trail.queue.size == trail.arrivals.count(arrival => arrival is not none)
     and (every turn, at in trail.queue { at < trail.arrivals.size and turn_of(trail, at) == turn })
     and every at, entry in trail.arrivals {
@@ -14,7 +14,7 @@ spec fn Search.is_trail(self, trail: Trail, layer: Size) -> Bool {
           and trail.queue[arrival.turn] == at
           and @turned_away[at] is none
           and @can_arrive(trail, layer, arrival.mover, arrival.turn)
-          and @allowances[at].is_for(@seating.decorations[arrival.mover])
+          and @quotas[at].is_for(@seating.pieces[arrival.mover])
       }
     }
 }
@@ -27,7 +27,7 @@ spec fn turn_of(trail: Trail, at: Int) -> Int {
   }
 }
 
-// The mover is the layer that needs a place, or is in an allowance that was reached before this
+// The mover is the layer that needs a place, or is in a quota that was reached before this
 // turn.
 spec fn Search.can_arrive(self, trail: Trail, layer: Size, mover: Size, turn: Int) -> Bool {
   @seating.can_move(mover)
@@ -45,20 +45,18 @@ spec fn extends(trail: Trail, earlier: Trail) -> Bool {
 }
 
 spec fn Search.has_room_in(self, trail: Trail, at: Size) -> Bool {
-  at < @allowances.size
-    and turn_of(trail, at) >= 0
-    and seated(@seating.homes, at) < @allowances[at].count
+  at < @quotas.size and turn_of(trail, at) >= 0 and seated(@seating.homes, at) < @quotas[at].count
 }
 
 spec fn Search.are_full(self, trail: Trail) -> Bool {
-  every at, allowance in @allowances {
-    if turn_of(trail, at) >= 0 { seated(@seating.homes, at) == allowance.count }
+  every at, quota in @quotas {
+    if turn_of(trail, at) >= 0 { seated(@seating.homes, at) == quota.count }
   }
 }
 
-spec fn Search.has_tried(self, trail: Trail, decoration: Decoration) -> Bool {
-  every at, allowance in @allowances {
-    if allowance.is_for(decoration) {
+spec fn Search.has_tried(self, trail: Trail, piece: Piece) -> Bool {
+  every at, quota in @quotas {
+    if quota.is_for(piece) {
       at < @turned_away.size and (@turned_away[at] is not none or turn_of(trail, at) >= 0)
     }
   }
@@ -67,7 +65,7 @@ spec fn Search.has_tried(self, trail: Trail, decoration: Decoration) -> Bool {
 spec fn Search.has_tried_members(self, trail: Trail, turns: Int) -> Bool {
   every layer, home in @seating.homes {
     if home is some(at) and 0 <= turn_of(trail, at) < turns {
-      @has_tried(trail, @seating.decorations[layer])
+      @has_tried(trail, @seating.pieces[layer])
     }
   }
 }
@@ -76,6 +74,6 @@ spec fn Search.has_tried_members(self, trail: Trail, turns: Int) -> Bool {
 spec fn Search.is_dead_end(self, trail: Trail, layer: Size) -> Bool {
   layer < @seating.homes.size
     and @are_full(trail)
-    and @has_tried(trail, @seating.decorations[layer])
+    and @has_tried(trail, @seating.pieces[layer])
     and @has_tried_members(trail, trail.queue.size)
 }
