@@ -15,6 +15,7 @@ pub type Decoration = menu.Decoration
 pub type Kind = menu.Kind
 pub type SetMenu = menu.SetMenu
 pub type Allowance = menu.Allowance
+pub type Per = menu.Per
 pub type Service = menu.Service
 pub type Artist = menu.Artist
 pub type TimeBlock = menu.TimeBlock
@@ -25,6 +26,7 @@ pub type Hand = order.Hand
 pub type Nail = order.Nail
 pub type Side = order.Side
 pub type Finger = order.Finger
+pub type NailId = order.NailId
 pub type Work = order.Work
 pub type Request = order.Request
 

@@ -1,6 +1,6 @@
 fn stone(price: Yen, home: Size?) -> Seat { Seat { piece: Piece { decoration: 0, price }, home } }
 
-fn one(takes: [Bool]) -> Quota { Quota { count: 1, takes } }
+fn one(takes: [Bool]) -> Quota { Quota { allowance: 0, nail: none, count: 1, takes } }
 
 const stones = [true, false]
 const colors = [false, true]

@@ -4,7 +4,7 @@
 // one painting" and "one flower", the flower has to leave the first for the French tip.
 import ./chart { Chart }
 import ./menu { Allowance, Decoration, Total, Yen }
-import ./order { Finger, Side }
+import ./order { Finger, NailId, Side }
 
 pub data Layer {
   side: Side,
@@ -12,6 +12,8 @@ pub data Layer {
   decoration: Decoration,
   covered_by: Size? = none,  // A position among the set's allowances, or none if it's charged.
 }
+
+pub fn Layer.nail(self) -> NailId { NailId { side: @side, finger: @finger } }
 
 pub fn Layer.charge(self) -> Yen {
   if @covered_by is none { @decoration.price } else { 0 }
@@ -35,11 +37,27 @@ pub spec fn fits(layers: [Layer], allowances: [Allowance]) -> Bool {
     if layer.covered_by is some(at) {
       at < allowances.size and allowances[at].is_for(layer.decoration)
     }
-  }) and every at in 0..allowances.size { drawn(layers, at) <= allowances[at].count }
+  }) and every at in 0..allowances.size { is_within(layers, at, allowances[at]) }
+}
+
+pub spec fn is_within(layers: [Layer], at: Int, allowance: Allowance) -> Bool {
+  match allowance.per {
+    :design => drawn(layers, at) <= allowance.count
+    :nail => every nail: NailId { drawn_on(layers, at, nail) <= allowance.count }
+  }
 }
 
 pub spec fn drawn(layers: [Layer], allowance: Int) -> Int {
   layers.count(layer => layer.covered_by is some(at) and at == allowance)
+}
+
+pub spec fn drawn_on(layers: [Layer], allowance: Int, nail: NailId) -> Int {
+  layers.count(
+    layer => layer.covered_by is some(at)
+      and at == allowance
+      and layer.side == nail.side
+      and layer.finger == nail.finger
+  )
 }
 
 // The same decorations on the same fingers, whoever pays for them.
@@ -55,6 +73,22 @@ pub spec fn same_layers(a: [Layer], b: [Layer]) -> Bool {
 pub spec fn same_decorations(a: [Layer], b: [Layer]) -> Bool {
   is_permutation(a.map(layer => layer.decoration), b.map(layer => layer.decoration))
 }
+
+// The allowances can't tell the two designs apart. Fingers only matter if one counts by the nail.
+pub spec fn are_alike(a: [Layer], b: [Layer], allowances: [Allowance]) -> Bool {
+  same_decorations(a, b)
+    and if counts_by_nail(allowances) {
+      is_permutation(a.map(layer => uncovered(layer)), b.map(layer => uncovered(layer)))
+    } else {
+      true
+    }
+}
+
+pub spec fn counts_by_nail(allowances: [Allowance]) -> Bool {
+  any allowance in allowances { allowance.per != :design }
+}
+
+pub spec fn uncovered(layer: Layer) -> Layer { Layer { ..layer, covered_by: none } }
 
 // Another cover can only take in a charged layer by leaving out one that has a better right to its
 // place: a dearer one, or an earlier one of the same price.
@@ -93,9 +127,10 @@ pub fn best_cover(layers: [Layer], allowances: [Allowance]) -> List<Layer> {
   claim same_layers(result, layers) and fits(result, allowances)
   claim is_covered_in_turn(result, allowances)
   claim every rival: List<Layer> {
-    if same_decorations(rival, layers) and fits(rival, allowances) { owed(result) <= owed(rival) }
+    if are_alike(rival, layers, allowances) and fits(rival, allowances) {
+      owed(result) <= owed(rival)
+    }
   }
 
-  chart = Chart.new(layers, allowances)
-  chart.cover(chart.best_seats())
+  Chart.new(layers, allowances).best_cover()
 }

@@ -14,9 +14,16 @@ pub type Kind = color | painting | stone
 // Something that goes on one nail as one layer.
 pub data Decoration { name: Text, kind: Kind, price: Yen, minutes: Minutes }
 
+// What an allowance's count applies to: both hands together, or each nail.
+pub type Per = design | nail
+
 // One line of what a set includes, such as "any four paintings or pearls".
-pub data Allowance { count: Size, kinds: List<Kind> = [], decorations: List<Text> = [] }
-  where kinds.size > 0 or decorations.size > 0, "must list kinds or decorations"
+pub data Allowance {
+  count: Size,
+  kinds: List<Kind> = [],
+  decorations: List<Text> = [],
+  per: Per = :design,
+} where kinds.size > 0 or decorations.size > 0, "must list kinds or decorations"
 
 pub fn Allowance.admits(self, decoration: Decoration) -> Bool {
   claim result == @is_for(decoration)

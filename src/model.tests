@@ -1,13 +1,16 @@
 // Compares whole quotes with a slow model that tries every way to bill a design. The model is
 // written from the rules, and calls none of the library's functions.
 import random { Rng }
-import ./menu { Allowance, Artist, Decoration, Kind, Menu, Service, SetMenu, TimeBlock }
+import ./menu { Allowance, Artist, Decoration, Kind, Menu, Per, Service, SetMenu, TimeBlock }
 import ./order { Hand, Nail, Order }
 import ./pricing { Quote, quote }
 import ./receipt { receipt }
 
 // There are few names and few prices, so that overlaps and ties are common.
 const names: List<Text> = ["a", "b", "c", "d", "e"]
+
+// Menus that only count over both hands, and menus that count in any way.
+const sorts_of_allowance: List<List<Per>> = [[:design], Per.all.map(per => per)]
 
 fn some_names(edit rng: Rng, one_in: Int) -> List<Text> {
   names.filter(_ => rng.below(one_in) == 0)
@@ -21,7 +24,7 @@ fn random_services(edit rng: Rng) -> List<Service> {
   names.map(name => Service { name, price: rng.below(999), minutes: rng.below(9) })
 }
 
-fn random_set(edit rng: Rng, name: Str) -> SetMenu {
+fn random_set(edit rng: Rng, name: Str, sorts: [Per]) -> SetMenu {
   SetMenu {
     name,
     price: rng.below(8) * 100,
@@ -29,6 +32,7 @@ fn random_set(edit rng: Rng, name: Str) -> SetMenu {
       count: rng.below(4),
       kinds: Kind.all.filter(_ => rng.below(4) == 0),
       decorations: some_names(edit rng, 4) + [names[rng.below(5)]],
+      per: sorts[rng.below(sorts.size)],
     }),
     first_visit_only: rng.below(4) == 0,
     max_colors: if rng.below(3) == 0 { rng.below(3) } else { none },
@@ -36,7 +40,7 @@ fn random_set(edit rng: Rng, name: Str) -> SetMenu {
   }
 }
 
-fn random_menu(edit rng: Rng, prices_include_tax: Bool) -> Menu {
+fn random_menu(edit rng: Rng, prices_include_tax: Bool, sorts: [Per]) -> Menu {
   Menu {
     decorations: names.map(name => Decoration {
       name,
@@ -44,7 +48,7 @@ fn random_menu(edit rng: Rng, prices_include_tax: Bool) -> Menu {
       price: rng.below(6) * 100,
       minutes: rng.below(9),
     }),
-    sets: some_names(edit rng, 2).map(name => random_set(edit rng, name)),
+    sets: some_names(edit rng, 2).map(name => random_set(edit rng, name, sorts)),
     removals: random_services(edit rng),
     repairs: random_services(edit rng),
     extensions: random_services(edit rng),
@@ -64,7 +68,17 @@ fn random_order(edit rng: Rng) -> Order {
     extension: maybe_name(edit rng),
   })
 
-  for _ in 0..rng.below(9) { nails[rng.below(10)].layers.push(names[rng.below(5)]) }
+  // Half of the designs are crowded onto a few nails.
+  used = if rng.below(2) == 0 {
+    List.filled_by(10, at => at)
+  } else {
+    List.filled_by(3, _ => rng.below(10))
+  }
+
+  for _ in 0..rng.below(9) {
+    nails[used[rng.below(used.size)]].layers.push(names[rng.below(5)])
+  }
+
   Order {
     left: hand_of(nails[..5]),
     right: hand_of(nails[5..]),
@@ -86,29 +100,60 @@ fn position(name: Str) -> Size {
   names.find_where(known => known == name) else panic("a known name")
 }
 
-fn least_left_to_pay(design: [Decoration], allowances: [Allowance]) -> Int {
+// A layer, on a nail from 0 to 9.
+data Placed { nail: Int, entry: Decoration }
+
+// What's left of an allowance, for these nails to share.
+data Pool { nails: List<Int>, allowance: Allowance }
+
+const ten_nails: List<Int> = List.filled_by(10, at => at)
+
+fn pools_of(allowances: [Allowance]) -> List<Pool> {
+  var pools = List<Pool>()
+  for allowance in allowances {
+    match allowance.per {
+      :design => pools.push(Pool { nails: ten_nails, allowance })
+      :nail => pools += ten_nails.map(nail => Pool { nails: [nail], allowance })
+    }
+  }
+
+  pools
+}
+
+fn least_left_to_pay(design: [Placed], take pools: List<Pool>) -> Int {
+  try_all(design, edit pools)
+}
+
+fn try_all(design: [Placed], edit pools: List<Pool>) -> Int {
   first = design.first() else return 0
-  var least = first.price + least_left_to_pay(design[1..], allowances)
-  for at, allowance in allowances {
-    is_listed = allowance.kinds.has(first.kind) or allowance.decorations.has(first.name)
-    if allowance.count == 0 or not is_listed { continue }
-    var left = copy allowances
-    left[at].count -= 1
-    least = min(least, least_left_to_pay(design[1..], left))
+  var least = first.entry.price + try_all(design[1..], edit pools)
+  for at in 0..pools.size {
+    if not pools[at].can_take(first) { continue }
+    pools[at].allowance.count -= 1
+    least = min(least, try_all(design[1..], edit pools))
+    pools[at].allowance.count += 1
   }
 
   least
 }
 
-fn can_cover(design: [Decoration], allowances: [Allowance]) -> Bool {
-  least_left_to_pay(design.map(entry => Decoration { ..entry, price: 1 }), allowances) == 0
+fn Pool.can_take(self, layer: Placed) -> Bool {
+  @allowance.count > 0
+    and @nails.has(layer.nail)
+    and (@allowance.kinds.has(layer.entry.kind) or @allowance.decorations.has(layer.entry.name))
+}
+
+fn can_cover(design: [Placed], pools: List<Pool>) -> Bool {
+  at_one_yen =
+    design.map(layer => Placed { ..layer, entry: Decoration { ..layer.entry, price: 1 } })
+  least_left_to_pay(at_one_yen, pools) == 0
 }
 
 // Covers each layer that can still be covered, taking the dearest first, and then the earliest.
-fn covered_positions(design: [Decoration], allowances: [Allowance]) -> List<Int> {
+fn covered_positions(design: [Placed], pools: List<Pool>) -> List<Int> {
   var covered = List<Int>()
-  for at in List.filled_by(design.size, at => at).sorted_by(at => (-design[at].price, at)) {
-    if can_cover((covered + [at]).map(other => design[other]), allowances) { covered.push(at) }
+  for at in List.filled_by(design.size, at => at).sorted_by(at => (-design[at].entry.price, at)) {
+    if can_cover((covered + [at]).map(other => design[other]), pools) { covered.push(at) }
   }
 
   covered
@@ -136,6 +181,12 @@ data Expected { set: Text?, tax: Int, total: Int, minutes: Int, receipt: List<Te
 fn model(salon: Menu, wanted: Order) -> Expected {
   nails = nails_of(wanted.left) + nails_of(wanted.right)
   design = nails.flat_map(nail => nail.layers).map(name => salon.decorations[position(name)])
+  var placed = List<Placed>()
+  for at, nail in nails {
+    for name in nail.layers {
+      placed.push(Placed { nail: at, entry: salon.decorations[position(name)] })
+    }
+  }
 
   var options = List<(SetMenu?, Int)>(), comparison = List<Text>()
   for set in salon.sets {
@@ -144,7 +195,7 @@ fn model(salon: Menu, wanted: Order) -> Expected {
       continue
     }
 
-    under_set = set.price + least_left_to_pay(design, set.includes)
+    under_set = set.price + least_left_to_pay(placed, pools_of(set.includes))
     options.push((set, under_set))
     comparison.push("{set.name} | {yen(under_set)}")
   }
@@ -155,7 +206,7 @@ fn model(salon: Menu, wanted: Order) -> Expected {
 
   var rows = List<Text>()
   if chosen is some(set) { rows.push("Set | {set.name} | {yen(set.price)}") }
-  covered = covered_positions(design, chosen?.includes else [])
+  covered = covered_positions(placed, pools_of(chosen?.includes else []))
   var next = 0
   for at, nail in nails {
     for name in nail.layers {
@@ -217,9 +268,10 @@ fn columns(line: Str) -> Text {
 
 test "a quote matches the model, with the hands either way round" {
   prices_include_tax = each(false, true)
+  sorts = each(sorts_of_allowance)
   var rng = random.new(7)
   for _ in 0..2000 {
-    salon = random_menu(edit rng, prices_include_tax)
+    salon = random_menu(edit rng, prices_include_tax, sorts)
     wanted = random_order(edit rng)
     expected = model(salon, wanted)
     for either in [wanted, wanted.with_hands_swapped()] {
@@ -233,9 +285,10 @@ test "a quote matches the model, with the hands either way round" {
 }
 
 test "whether prices include tax has no bearing on the bill, the comparison or the appointment" {
+  sorts = each(sorts_of_allowance)
   var rng = random.new(9)
   for _ in 0..500 {
-    salon = random_menu(edit rng, prices_include_tax: false)
+    salon = random_menu(edit rng, prices_include_tax: false, sorts: sorts)
     wanted = random_order(edit rng)
     added = quote(salon, wanted)
     included = quote(Menu { ..salon, prices_include_tax: true }, wanted)
@@ -246,9 +299,10 @@ test "whether prices include tax has no bearing on the bill, the comparison or t
 
 test "every line of the printed receipt matches the model" {
   prices_include_tax = each(false, true)
+  sorts = each(sorts_of_allowance)
   var rng = random.new(8)
   for _ in 0..1000 {
-    salon = random_menu(edit rng, prices_include_tax)
+    salon = random_menu(edit rng, prices_include_tax, sorts)
     wanted = random_order(edit rng)
     expect receipt(quote(salon, wanted)).lines().map(columns) == model(salon, wanted).receipt
   }

@@ -5,6 +5,13 @@ import ./menu { Minutes }
 pub type Side = left | right
 pub type Finger = thumb | index | middle | ring | little
 
+// One of the ten nails.
+pub data NailId { side: Side, finger: Finger }
+
+// From the left thumb to the right little finger.
+pub const all_nails: List<NailId> =
+  Side.all.flat_map(side => Finger.all.map(finger => NailId { side, finger }))
+
 pub data Nail {
   layers: List<Text> = [],  // From the bottom up. Three stones are three layers.
   existing: Text? = none,   // What's on the nail now, as the name of its removal.

@@ -2,15 +2,22 @@
 // many times over. chart.stet puts a design and a set into these terms.
 import ./certificate
 import ./menu { Yen }
+import ./order { NailId }
 import ./search { outranks, run_search }
 import ./seating { seated }
 import ./ties
 
 // All that matters to a set about one layer.
-pub data Piece { decoration: Size, price: Yen }
+pub data Piece {
+  decoration: Size,
+  price: Yen,
+  nail: NailId? = none,  // It's none if the set doesn't count anything by the nail.
+}
 
-// Room for `count` layers.
+// What one allowance has room for on one nail, or on both hands together.
 pub data Quota {
+  allowance: Size,
+  nail: NailId?,
   count: Size,
   takes: [Bool],  // For each decoration, whether it may go here.
 }
@@ -18,11 +25,13 @@ pub data Quota {
 pub fn Quota.admits(self, piece: Piece) -> Bool {
   claim result == @is_for(piece)
 
-  @takes.get(piece.decoration) == some(true)
+  (@nail is none or @nail == piece.nail) and @takes.get(piece.decoration) == some(true)
 }
 
 pub spec fn Quota.is_for(self, piece: Piece) -> Bool {
-  piece.decoration < @takes.size and @takes[piece.decoration]
+  (@nail is none or @nail == piece.nail)
+    and piece.decoration < @takes.size
+    and @takes[piece.decoration]
 }
 
 pub data Seat {

@@ -2,7 +2,8 @@
 must only panic explicitly
 
 import ./cover {
-  Layer, best_cover, fits, is_covered_in_turn, owed, same_decorations, same_layers, total_charge,
+  Layer, are_alike, best_cover, fits, is_covered_in_turn, owed, same_decorations, same_layers,
+  total_charge,
 }
 import ./menu { SetMenu, Total }
 
@@ -30,12 +31,20 @@ pub spec fn is_allowed(design: Design, sets: [SetMenu], is_first_visit: Bool) ->
   }
 }
 
-// No allowed way to bill the same decorations costs less, and a set wins a tie with no set.
+// No allowed way to bill the same design costs less, and a set wins a tie with no set.
 pub spec fn is_cheapest(design: Design, sets: [SetMenu], is_first_visit: Bool) -> Bool {
   every rival: Design {
-    if same_decorations(rival.layers, design.layers) and is_allowed(rival, sets, is_first_visit) {
+    if is_bill_for(rival, design.layers) and is_allowed(rival, sets, is_first_visit) {
       beats(design, rival)
     }
+  }
+}
+
+pub spec fn is_bill_for(design: Design, layers: [Layer]) -> Bool {
+  if design.set is some(set) {
+    are_alike(design.layers, layers, set.includes)
+  } else {
+    same_decorations(design.layers, layers)
   }
 }
 
@@ -83,12 +92,12 @@ spec fn rules_out(obstacle: Obstacle, set: SetMenu, layers: [Layer], is_first_vi
 // The layers can be had for this price under the set, and not for less.
 spec fn is_price_under(price: Int, set: SetMenu, layers: [Layer]) -> Bool {
   (any covered: List<Layer> {
-    same_decorations(covered, layers)
+    same_layers(covered, layers)
       and fits(covered, set.includes)
       and price == set.price + owed(covered)
   })
     and every rival: List<Layer> {
-      if same_decorations(rival, layers) and fits(rival, set.includes) {
+      if are_alike(rival, layers, set.includes) and fits(rival, set.includes) {
         price <= set.price + owed(rival)
       }
     }
@@ -159,7 +168,7 @@ pub fn choose(sets: [SetMenu], layers: [Layer], is_first_visit: Bool) -> (Design
   for at, set in sets {
     invariant compares(offers, sets[..at], layers, is_first_visit)
     invariant every rival: Design {
-      if same_decorations(rival.layers, layers) and is_allowed(rival, sets[..at], is_first_visit) {
+      if is_bill_for(rival, layers) and is_allowed(rival, sets[..at], is_first_visit) {
         beats(best, rival)
       }
     }
