@@ -16,6 +16,7 @@ pub type Kind = menu.Kind
 pub type SetMenu = menu.SetMenu
 pub type Allowance = menu.Allowance
 pub type Per = menu.Per
+pub type NailCount = menu.NailCount
 pub type Service = menu.Service
 pub type Artist = menu.Artist
 pub type TimeBlock = menu.TimeBlock

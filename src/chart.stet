@@ -28,8 +28,8 @@ pub fn Chart.new(layers: [Layer], allowances: [Allowance]) -> Chart {
 }
 
 // Returns the same layers, covered so that the least is left to pay.
-pub fn Chart.best_cover(self) -> List<Layer> {
-  room = @quotas()
+pub fn Chart.best_cover(self, art_nails: [NailId]) -> List<Layer> {
+  room = @quotas(art_nails)
   seats = solve(@pieces, room)
   List.filled_by(@layers.size, at => Layer {
     ..@layers[at],
@@ -37,10 +37,10 @@ pub fn Chart.best_cover(self) -> List<Layer> {
   })
 }
 
-fn Chart.quotas(self) -> List<Quota> {
+fn Chart.quotas(self, art_nails: [NailId]) -> List<Quota> {
   var room = List<Quota>()
   for at, allowance in @allowances {
-    for nail in reach(allowance.per) {
+    for nail in reach(allowance.per, art_nails) {
       room.push(Quota { allowance: at, nail, count: allowance.count, takes: @takes[at] })
     }
   }
@@ -49,9 +49,10 @@ fn Chart.quotas(self) -> List<Quota> {
 }
 
 // The nail of each of an allowance's quotas.
-fn reach(per: Per) -> List<NailId?> {
+fn reach(per: Per, art_nails: [NailId]) -> List<NailId?> {
   match per {
     :design => [none]
     :nail => all_nails.map(nail => some(nail))
+    :art_nail => art_nails.map(nail => some(nail))
   }
 }

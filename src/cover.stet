@@ -1,8 +1,7 @@
-// Decides which layers a set's allowances pay for.
+// Says which layers a set's allowances may pay for, and which they should.
 //
 // Allowances may overlap, so giving each layer the first one that fits can waste money. With "any
 // one painting" and "one flower", the flower has to leave the first for the French tip.
-import ./chart { Chart }
 import ./menu { Allowance, Decoration, Total, Yen }
 import ./order { Finger, NailId, Side }
 
@@ -32,18 +31,21 @@ pub spec fn owed(layers: [Layer]) -> Int {
 }
 
 // Each covered layer is one that its allowance is for, and no allowance is overdrawn.
-pub spec fn fits(layers: [Layer], allowances: [Allowance]) -> Bool {
+pub spec fn fits(layers: [Layer], allowances: [Allowance], art_nails: [NailId]) -> Bool {
   (every layer in layers {
     if layer.covered_by is some(at) {
       at < allowances.size and allowances[at].is_for(layer.decoration)
     }
-  }) and every at in 0..allowances.size { is_within(layers, at, allowances[at]) }
+  }) and every at in 0..allowances.size { is_within(layers, at, allowances[at], art_nails) }
 }
 
-pub spec fn is_within(layers: [Layer], at: Int, allowance: Allowance) -> Bool {
+pub spec fn is_within(layers: [Layer], at: Int, allowance: Allowance, art_nails: [NailId]) -> Bool {
   match allowance.per {
     :design => drawn(layers, at) <= allowance.count
     :nail => every nail: NailId { drawn_on(layers, at, nail) <= allowance.count }
+    :art_nail => every nail: NailId {
+      drawn_on(layers, at, nail) <= if art_nails.has(nail) { allowance.count } else { 0 }
+    }
   }
 }
 
@@ -92,11 +94,15 @@ pub spec fn uncovered(layer: Layer) -> Layer { Layer { ..layer, covered_by: none
 
 // Another cover can only take in a charged layer by leaving out one that has a better right to its
 // place: a dearer one, or an earlier one of the same price.
-pub spec fn is_covered_in_turn(layers: [Layer], allowances: [Allowance]) -> Bool {
+pub spec fn is_covered_in_turn(
+  layers: [Layer],
+  allowances: [Allowance],
+  art_nails: [NailId],
+) -> Bool {
   opaque
 
   every rival: List<Layer> {
-    if same_layers(rival, layers) and fits(rival, allowances) {
+    if same_layers(rival, layers) and fits(rival, allowances, art_nails) {
       every at in 0..layers.size {
         if is_left_out(layers, rival, at) { loses_a_better_layer(rival, layers, at) }
       }
@@ -118,19 +124,4 @@ pub spec fn loses_a_better_layer(rival: [Layer], layers: [Layer], than: Int) -> 
       and (layers[at].decoration.price > price
         or (layers[at].decoration.price == price and at < than))
   }
-}
-
-// Returns the same layers, covered so that the least is left to pay.
-pub fn best_cover(layers: [Layer], allowances: [Allowance]) -> List<Layer> {
-  claim never panics
-  claim terminates
-  claim same_layers(result, layers) and fits(result, allowances)
-  claim is_covered_in_turn(result, allowances)
-  claim every rival: List<Layer> {
-    if are_alike(rival, layers, allowances) and fits(rival, allowances) {
-      owed(result) <= owed(rival)
-    }
-  }
-
-  Chart.new(layers, allowances).best_cover()
 }

@@ -1,4 +1,5 @@
 import random
+import ./chart { Chart }
 import ./menu { Kind }
 
 fn layer_of(name: Str, kind: Kind, price: Yen) -> Layer {
@@ -10,6 +11,10 @@ const flower = layer_of("flower", :painting, 800)
 const pearl = layer_of("pearl", :stone, 100)
 
 fn one_of(decorations: List<Text>) -> Allowance { Allowance { count: 1, decorations } }
+
+fn best_cover(layers: [Layer], allowances: [Allowance]) -> List<Layer> {
+  Chart.new(layers, allowances).best_cover([])
+}
 
 fn homes(layers: [Layer], allowances: [Allowance]) -> List<Size?> {
   best_cover(layers, allowances).map(layer => layer.covered_by)

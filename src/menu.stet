@@ -3,6 +3,7 @@ import json { Json }
 
 pub type Yen = Int where 0 <= it
 pub type Percent = Int where 0 <= it <= 100
+pub type NailCount = Int where 0 <= it <= 10
 pub type Minutes = Size
 pub type Period = Minutes where 1 <= it
 
@@ -14,8 +15,9 @@ pub type Kind = color | painting | stone
 // Something that goes on one nail as one layer.
 pub data Decoration { name: Text, kind: Kind, price: Yen, minutes: Minutes }
 
-// What an allowance's count applies to: both hands together, or each nail.
-pub type Per = design | nail
+// What an allowance's count applies to: both hands together, each nail, or each of the set's art
+// nails.
+pub type Per = design | nail | art_nail
 
 // One line of what a set includes, such as "any four paintings or pearls".
 pub data Allowance {
@@ -45,6 +47,7 @@ pub data SetMenu {
   first_visit_only: Bool = false,
   max_colors: Size? = none,   // How many different colors the whole design may have.
   not_with: List<Text> = [],  // Decorations that rule this set out.
+  art_nails: NailCount = 0,   // The most nails that its `art_nail` allowances may be used on.
 }
 
 // A removal, a repair or an extension, for one nail.

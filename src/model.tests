@@ -25,15 +25,19 @@ fn random_services(edit rng: Rng) -> List<Service> {
 }
 
 fn random_set(edit rng: Rng, name: Str, sorts: [Per]) -> SetMenu {
+  includes = List.filled_by(rng.below(4), _ => Allowance {
+    count: rng.below(4),
+    kinds: Kind.all.filter(_ => rng.below(4) == 0),
+    decorations: some_names(edit rng, 4) + [names[rng.below(5)]],
+    per: sorts[rng.below(sorts.size)],
+  })
+
+  has_art = includes.any(allowance => allowance.per == :art_nail)
   SetMenu {
     name,
     price: rng.below(8) * 100,
-    includes: List.filled_by(rng.below(4), _ => Allowance {
-      count: rng.below(4),
-      kinds: Kind.all.filter(_ => rng.below(4) == 0),
-      decorations: some_names(edit rng, 4) + [names[rng.below(5)]],
-      per: sorts[rng.below(sorts.size)],
-    }),
+    includes,
+    art_nails: if has_art { [1, 1, 2, 2, 3, 10][rng.below(6)] } else { 0 },
     first_visit_only: rng.below(4) == 0,
     max_colors: if rng.below(3) == 0 { rng.below(3) } else { none },
     not_with: some_names(edit rng, 12),
@@ -108,12 +112,13 @@ data Pool { nails: List<Int>, allowance: Allowance }
 
 const ten_nails: List<Int> = List.filled_by(10, at => at)
 
-fn pools_of(allowances: [Allowance]) -> List<Pool> {
+fn pools_of(allowances: [Allowance], art_nails: [Int]) -> List<Pool> {
   var pools = List<Pool>()
   for allowance in allowances {
     match allowance.per {
       :design => pools.push(Pool { nails: ten_nails, allowance })
       :nail => pools += ten_nails.map(nail => Pool { nails: [nail], allowance })
+      :art_nail => pools += art_nails.map(nail => Pool { nails: [nail], allowance })
     }
   }
 
@@ -141,6 +146,21 @@ fn Pool.can_take(self, layer: Placed) -> Bool {
   @allowance.count > 0
     and @nails.has(layer.nail)
     and (@allowance.kinds.has(layer.entry.kind) or @allowance.decorations.has(layer.entry.name))
+}
+
+// Returns what's left to pay, and the art nails. A bare nail is never among the fewest.
+fn best_choice(design: [Placed], set: SetMenu) -> (Int, List<Int>) {
+  used = ten_nails.filter(nail => design.any(layer => layer.nail == nail))
+  var tried = List<(Int, Int, List<Int>)>()
+  for bits in 0..(1 << used.size) {
+    art_nails = ten_nails.filter(at => ((bits >> at) & 1) == 1).map(at => used[at])
+    if art_nails.size > set.art_nails { continue }
+    left = least_left_to_pay(design, pools_of(set.includes, art_nails))
+    tried.push((left, art_nails.size, art_nails))
+  }
+
+  tried.sort()
+  (tried[0].0, tried[0].2)
 }
 
 fn can_cover(design: [Placed], pools: List<Pool>) -> Bool {
@@ -195,7 +215,7 @@ fn model(salon: Menu, wanted: Order) -> Expected {
       continue
     }
 
-    under_set = set.price + least_left_to_pay(placed, pools_of(set.includes))
+    under_set = set.price + best_choice(placed, set).0
     options.push((set, under_set))
     comparison.push("{set.name} | {yen(under_set)}")
   }
@@ -206,7 +226,8 @@ fn model(salon: Menu, wanted: Order) -> Expected {
 
   var rows = List<Text>()
   if chosen is some(set) { rows.push("Set | {set.name} | {yen(set.price)}") }
-  covered = covered_positions(placed, pools_of(chosen?.includes else []))
+  art_nails: List<Int> = if chosen is some(set) { best_choice(placed, set).1 } else { [] }
+  covered = covered_positions(placed, pools_of(chosen?.includes else [], art_nails))
   var next = 0
   for at, nail in nails {
     for name in nail.layers {

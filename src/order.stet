@@ -8,6 +8,12 @@ pub type Finger = thumb | index | middle | ring | little
 // One of the ten nails.
 pub data NailId { side: Side, finger: Finger }
 
+pub fn NailId.position(self) -> Int { 5 * Int(@side) + Int(@finger) }
+
+pub spec fn NailId.is_before(self, other: NailId) -> Bool {
+  if @side == other.side { Int(@finger) < Int(other.finger) } else { @side == :left }
+}
+
 // From the left thumb to the right little finger.
 pub const all_nails: List<NailId> =
   Side.all.flat_map(side => Finger.all.map(finger => NailId { side, finger }))

@@ -1,14 +1,15 @@
 // Chooses between the menu's sets and individual prices.
 must only panic explicitly
 
+import ./art { best_art, is_choice_of, is_first_choice, is_use_of }
 import ./cover {
-  Layer, are_alike, best_cover, fits, is_covered_in_turn, owed, same_decorations, same_layers,
-  total_charge,
+  Layer, are_alike, fits, is_covered_in_turn, owed, same_decorations, same_layers, total_charge,
 }
 import ./menu { SetMenu, Total }
+import ./order { NailId }
 
 // One way to bill the layers: under a set, or at individual prices if there's none.
-pub data Design { set: SetMenu?, layers: List<Layer> }
+pub data Design { set: SetMenu?, layers: List<Layer>, art_nails: List<NailId> = [] }
 
 pub fn Design.price(self) -> Total {
   claim result == cost(self)
@@ -25,9 +26,10 @@ pub spec fn is_allowed(design: Design, sets: [SetMenu], is_first_visit: Bool) ->
   if design.set is some(set) {
     sets.has(set)
       and is_eligible(set, design.layers, is_first_visit)
-      and fits(design.layers, set.includes)
+      and is_choice_of(design.art_nails, set.art_nails)
+      and fits(design.layers, set.includes, design.art_nails)
   } else {
-    every layer in design.layers { layer.covered_by is none }
+    design.art_nails.is_empty() and every layer in design.layers { layer.covered_by is none }
   }
 }
 
@@ -49,7 +51,12 @@ pub spec fn is_bill_for(design: Design, layers: [Layer]) -> Bool {
 }
 
 pub spec fn is_in_turn(design: Design) -> Bool {
-  if design.set is some(set) { is_covered_in_turn(design.layers, set.includes) } else { true }
+  if design.set is some(set) {
+    is_first_choice(design.art_nails, design.layers, set)
+      and is_covered_in_turn(design.layers, set.includes, design.art_nails)
+  } else {
+    true
+  }
 }
 
 spec fn beats(design: Design, rival: Design) -> Bool {
@@ -91,15 +98,14 @@ spec fn rules_out(obstacle: Obstacle, set: SetMenu, layers: [Layer], is_first_vi
 
 // The layers can be had for this price under the set, and not for less.
 spec fn is_price_under(price: Int, set: SetMenu, layers: [Layer]) -> Bool {
-  (any covered: List<Layer> {
+  (any covered: List<Layer>, art_nails: List<NailId> {
     same_layers(covered, layers)
-      and fits(covered, set.includes)
+      and is_choice_of(art_nails, set.art_nails)
+      and fits(covered, set.includes, art_nails)
       and price == set.price + owed(covered)
   })
-    and every rival: List<Layer> {
-      if are_alike(rival, layers, set.includes) and fits(rival, set.includes) {
-        price <= set.price + owed(rival)
-      }
+    and every rival: List<Layer>, art_nails: List<NailId> {
+      if is_use_of(set, rival, art_nails, layers) { price <= set.price + owed(rival) }
     }
 }
 
@@ -186,7 +192,8 @@ pub fn choose(sets: [SetMenu], layers: [Layer], is_first_visit: Bool) -> (Design
       continue
     }
 
-    design = Design { set, layers: best_cover(layers, set.includes) }
+    (art_nails, covered) = best_art(set, layers)
+    design = Design { set, layers: covered, art_nails }
     proof same_layers_have_same_decorations(design.layers, layers)
     price = design.price()
     offers.push(Offer { set: set.name, outcome: :priced(price) })

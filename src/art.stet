@@ -1,0 +1,97 @@
+// Picks a set's art nails.
+//
+// What a nail saves as an art nail depends on which others are, since they compete for the set's
+// other allowances. So every choice is tried. Ten nails give at most 1,024.
+import ./chart { Chart }
+import ./cover { Layer, are_alike, fits, is_covered_in_turn, owed, same_layers, total_charge }
+import ./menu { NailCount, SetMenu }
+import ./order { NailId, all_nails }
+
+// Returns the art nails that leave the least to pay, and the layers as they're then covered.
+pub fn best_art(set: SetMenu, layers: [Layer]) -> (List<NailId>, List<Layer>) {
+  claim never panics
+  claim terminates
+  claim is_choice_of(result.0, set.art_nails)
+  claim same_layers(result.1, layers) and fits(result.1, set.includes, result.0)
+  claim is_covered_in_turn(result.1, set.includes, result.0)
+  claim is_first_choice(result.0, result.1, set)
+  claim every rival: List<Layer>, art_nails: List<NailId> {
+    if is_use_of(set, rival, art_nails, layers) { owed(result.1) <= owed(rival) }
+  }
+
+  chart = Chart.new(layers, set.includes)
+  var art_nails = List<NailId>(), covered = chart.best_cover(art_nails)
+  for choice in choices(set.art_nails) {
+    other = chart.best_cover(choice)
+    saving = total_charge(covered) - total_charge(other)
+    if saving > 0 or (saving == 0 and wins_tie(choice, art_nails)) {
+      art_nails = choice
+      covered = other
+    }
+  }
+
+  (art_nails, covered)
+}
+
+// Every way to pick from one to `most` nails.
+fn choices(most: NailCount) -> List<List<NailId>> {
+  var found = List<List<NailId>>()
+  if most == 0 { return found }
+  for nail in all_nails {
+    found += found.filter(choice => choice.size < most).map(choice => choice + [nail])
+    found.push([nail])
+  }
+
+  found
+}
+
+expect [0, 1, 2, 5, 10].map(most => choices(most).size) == [0, 10, 55, 637, 1023]
+
+fn wins_tie(a: [NailId], b: [NailId]) -> Bool {
+  claim result == is_preferred(a, b)
+
+  if a.size != b.size { return a.size < b.size }
+  for at, nail in a {
+    if nail != b[at] { return nail.position() < b[at].position() }
+  }
+
+  false
+}
+
+// There are at most this many nails, and they're listed once each, in the receipt's order.
+pub spec fn is_choice_of(nails: [NailId], most: Int) -> Bool {
+  nails.size <= most and every j in 0..nails.size {
+    every i in 0..j { nails[i].is_before(nails[j]) }
+  }
+}
+
+// With these art nails, `covered` is a way to have the design `layers` under the set.
+pub spec fn is_use_of(
+  set: SetMenu,
+  covered: [Layer],
+  art_nails: [NailId],
+  layers: [Layer],
+) -> Bool {
+  are_alike(covered, layers, set.includes)
+    and is_choice_of(art_nails, set.art_nails)
+    and fits(covered, set.includes, art_nails)
+}
+
+// Any other art nails that are as cheap are more in number, or come later.
+pub spec fn is_first_choice(art_nails: [NailId], layers: [Layer], set: SetMenu) -> Bool {
+  opaque
+
+  every rival: List<Layer>, others: List<NailId> {
+    if is_use_of(set, rival, others, layers) and owed(rival) <= owed(layers) {
+      not is_preferred(others, art_nails)
+    }
+  }
+}
+
+// The first choice has fewer nails, or as many and the earlier one where they first differ.
+spec fn is_preferred(a: [NailId], b: [NailId]) -> Bool {
+  a.size < b.size
+    or (a.size == b.size and any at in 0..a.size {
+      a[at].is_before(b[at]) and every earlier in 0..at { a[earlier] == b[earlier] }
+    })
+}
