@@ -77,7 +77,11 @@ pub Menu is Json
 // The part of the menu in which a name is looked up.
 pub type Section = decoration | set | removal | repair | extension | artist
 
-pub type MenuError = listed_twice(Section, Text) | unknown_in_set(set: Text, decoration: Text)
+pub type MenuError =
+  | listed_twice(Section, Text)
+  | unknown_in_set(set: Text, decoration: Text)
+  | no_art_nails(set: Text)
+  | no_art_allowance(set: Text)
 
 pub MenuError is Shown {
   fn text(self) -> Text {
@@ -85,6 +89,8 @@ pub MenuError is Shown {
       :listed_twice(section, name) => "the menu lists the {section.name} \"{name}\" twice"
       :unknown_in_set(set, decoration) =>
         "the set \"{set}\" names \"{decoration}\", which isn't among the menu's decorations"
+      :no_art_nails(set) => "the set \"{set}\" has an allowance per art_nail, but no art_nails"
+      :no_art_allowance(set) => "the set \"{set}\" has art_nails, but no allowance per art_nail"
     }
   }
 }
@@ -100,6 +106,7 @@ pub fn Menu.mistake(self) -> MenuError? {
     else repeated(:extension, @extensions.map(entry => entry.name))
     else repeated(:artist, @artists.map(entry => entry.name))
     else @unknown_in_set()
+    else @unmatched_art()
 }
 
 pub spec fn Menu.is_sound(self) -> Bool {
@@ -109,7 +116,13 @@ pub spec fn Menu.is_sound(self) -> Bool {
     and @repairs.all_distinct(entry => entry.name)
     and @extensions.all_distinct(entry => entry.name)
     and @artists.all_distinct(entry => entry.name)
-    and every set in @sets { @sells_all_of(set) }
+    and (every set in @sets { @sells_all_of(set) })
+    and every set in @sets { set.has_matching_art() }
+}
+
+// It has art nails just if it has an allowance for them.
+spec fn SetMenu.has_matching_art(self) -> Bool {
+  (@art_nails > 0) == any allowance in @includes { allowance.per == :art_nail }
 }
 
 pub spec fn Menu.sells(self, name: Text) -> Bool {
@@ -129,6 +142,18 @@ fn Menu.unknown_in_set(self) -> MenuError? {
     for name in set.includes.flat_map(allowance => allowance.decorations) + set.not_with {
       if @decoration(name) is none { return :unknown_in_set(set.name, name) }
     }
+  }
+
+  none
+}
+
+fn Menu.unmatched_art(self) -> MenuError? {
+  claim (result is none) == every set in @sets { set.has_matching_art() }
+
+  for set in @sets {
+    has_allowance = set.includes.any(allowance => allowance.per == :art_nail)
+    if has_allowance and set.art_nails == 0 { return :no_art_nails(set.name) }
+    if not has_allowance and set.art_nails > 0 { return :no_art_allowance(set.name) }
   }
 
   none

@@ -213,3 +213,68 @@ test "prices_include_tax has to be true or false" with scenarios {
       == refusal(1, "in the menu, at prices_include_tax: {reason}")
   })
 }
+
+const two_art: Str = `
+  {"name": "Two Art", "price": 6500, "art_nails": 2, "includes": [
+    {"count": 1, "kinds": ["color"], "per": "nail"},
+    {"count": 1, "kinds": ["painting"], "per": "art_nail"},
+    {"count": 3, "kinds": ["stone"], "per": "art_nail"}
+  ]}
+  `
+
+const plain: Str = `
+  {"name": "Plain", "price": 4500, "includes": [{"count": 1, "kinds": ["color"], "per": "nail"}]}
+  `
+
+fn with_set(set: Str, scene: fn()) {
+  flower = `{"name": "flower", "kind": "painting", "price": 900, "minutes": 12}`
+  salon = `{"decorations": [FLOWER], "sets": [SET]}`.replace("FLOWER", flower).replace("SET", set)
+  scenarios.run(main, autostart: false, files: [("menu", salon.bytes)], scene)
+}
+
+test "a set with art nails or their allowance, but not both, is refused by name" with scenarios {
+  (set, message) = each(
+    (
+      two_art.replace(`"art_nails": 2,`, ""),
+      `the set "Two Art" has an allowance per art_nail, but no art_nails`,
+    ),
+    (
+      plain.replace(`"price"`, `"art_nails": 2, "price"`),
+      `the set "Plain" has art_nails, but no allowance per art_nail`,
+    ),
+  )
+
+  with_set(set, () => {
+    expect run_command("menu -", input: `{}`) == refusal(1, message)
+  })
+}
+
+test "art_nails has to be a whole number from 0 to 10" with scenarios {
+  (value, reason) = each(
+    ("11", "must be 0 to 10"),
+    ("-1", "must be 0 to 10"),
+    ("1.5", "must be a whole number"),
+    (`"2"`, "must be a whole number"),
+    ("null", "is null"),
+  )
+
+  with_set(two_art.replace(`"art_nails": 2`, "\"art_nails\": {value}"), () => {
+    expect run_command("menu -", input: `{}`)
+      == refusal(1, "in the menu, at sets[0].art_nails: {reason}")
+  })
+}
+
+test "per has to be design, nail or art_nail" with scenarios {
+  (value, reason) = each(
+    (`"hand"`, "must be design, nail or art_nail"),
+    (`"Nail"`, "must be design, nail or art_nail"),
+    ("1", "must be design, nail or art_nail"),
+    (`{"nail": null}`, "must be design, nail or art_nail"),
+    ("null", "is null"),
+  )
+
+  with_set(plain.replace(`"nail"`, value), () => {
+    expect run_command("menu -", input: `{}`)
+      == refusal(1, "in the menu, at sets[0].includes[0].per: {reason}")
+  })
+}
