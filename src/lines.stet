@@ -3,24 +3,30 @@ must only panic explicitly
 
 import ./cover { Layer, owed }
 import ./menu { Total }
-import ./order { Finger, Request, Side, Work }
+import ./order { Finger, NailId, Request, Side, Work }
 import ./pricing { Bill, Care }
 import ./rules
 
-pub type Item = set(Text) | nail(Work, Request) | extra_time(minutes: Total) | artist(Text)
+pub type Item =
+  | set(Text)
+  | art_nail(NailId)
+  | nail(Work, Request)
+  | extra_time(minutes: Total)
+  | artist(Text)
 
 pub data Line {
   item: Item,
-  charge: Total?,  // It's none for a layer that the set covers.
+  charge: Total?,  // It's none for an art nail, and for a layer that the set covers.
 }
 
-type Topic = set | nail(Work) | extra_time | artist
+type Topic = set | art_nails | nail(Work) | extra_time | artist
 
 pub fn itemize(bill: Bill) -> List<Line> {
   claim charged(result) == rules.sum_of(bill)  // That's a quote's subtotal.
   claim every topic: Topic { shows(about(result, topic), bill, topic) }
 
   lines_about(bill, :set)
+    + lines_about(bill, :art_nails)
     + lines_about(bill, :nail(:layers))
     + lines_about(bill, :nail(:removal))
     + lines_about(bill, :nail(:repair))
@@ -40,6 +46,7 @@ fn lines_about(bill: Bill, topic: Topic) -> List<Line> {
       set = bill.design.set else return []
       [Line { item: :set(set.name), charge: set.price }]
     }
+    :art_nails => bill.design.art_nails.map(nail => Line { item: :art_nail(nail), charge: none })
     :nail(:layers) => layer_lines(bill.design.layers)
     :nail(:removal) => care_lines(:removal, bill.removals)
     :nail(:repair) => care_lines(:repair, bill.repairs)
@@ -82,6 +89,7 @@ spec fn charged(lines: [Line]) -> Int { lines.sum(line => line.charge else 0) }
 spec fn topic_of(line: Line) -> Topic {
   match line.item {
     :set(_) => :set
+    :art_nail(_) => :art_nails
     :nail(work, _) => :nail(work)
     :extra_time(_) => :extra_time
     :artist(_) => :artist
@@ -103,6 +111,7 @@ spec fn shows(lines: [Line], bill: Bill, topic: Topic) -> Bool {
     } else {
       lines.is_empty()
     }
+    :art_nails => shows_art_nails(lines, bill.design.art_nails)
     :nail(:layers) => shows_layers(lines, bill.design.layers)
     :nail(:removal) => shows_care(lines, bill.removals)
     :nail(:repair) => shows_care(lines, bill.repairs)
@@ -122,6 +131,12 @@ spec fn shows(lines: [Line], bill: Bill, topic: Topic) -> Bool {
 
 spec fn is_one(lines: [Line], item: Item, price: Int) -> Bool {
   lines.size == 1 and lines[0].item == item and lines[0].charge is some(charge) and charge == price
+}
+
+spec fn shows_art_nails(lines: [Line], nails: [NailId]) -> Bool {
+  lines.size == nails.size and every at, nail in nails {
+    lines[at].item == :art_nail(nail) and lines[at].charge is none
+  }
 }
 
 spec fn shows_layers(lines: [Line], layers: [Layer]) -> Bool {
@@ -150,6 +165,7 @@ spec fn is_on(line: Line, side: Side, finger: Finger, name: Text) -> Bool {
 spec fn share(bill: Bill, topic: Topic) -> Int {
   match topic {
     :set => bill.design.set?.price else 0
+    :art_nails => 0
     :nail(:layers) => owed(bill.design.layers)
     :nail(:removal) => bill.removals.sum(item => item.service.price)
     :nail(:repair) => bill.repairs.sum(item => item.service.price)

@@ -227,6 +227,7 @@ fn model(salon: Menu, wanted: Order) -> Expected {
   var rows = List<Text>()
   if chosen is some(set) { rows.push("Set | {set.name} | {yen(set.price)}") }
   art_nails: List<Int> = if chosen is some(set) { best_choice(placed, set).1 } else { [] }
+  rows += art_nails.map(nail => "Art nail | {places[nail]} | in set")
   covered = covered_positions(placed, pools_of(chosen?.includes else [], art_nails))
   var next = 0
   for at, nail in nails {
@@ -327,4 +328,24 @@ test "every line of the printed receipt matches the model" {
     wanted = random_order(edit rng)
     expect receipt(quote(salon, wanted)).lines().map(columns) == model(salon, wanted).receipt
   }
+}
+
+test "the art nails match the model's where their allowances overlap with others" {
+  var rng = random.new(10), with_several = 0
+  for _ in 0..1000 {
+    includes = [Per.art_nail, :design, Per.all[rng.below(3)]].map(per => Allowance {
+      count: 1 + rng.below(2),
+      decorations: some_names(edit rng, 2) + [names[rng.below(5)]],
+      per,
+    })
+
+    set = SetMenu { name: "art", price: 0, includes, art_nails: 1 + rng.below(5) }
+    salon = Menu { ..random_menu(edit rng, false, [:design]), sets: [set] }
+    wanted = random_order(edit rng)
+    priced = quote(salon, wanted)
+    expect receipt(priced).lines().map(columns) == model(salon, wanted).receipt
+    with_several += Int(priced.bill.design.art_nails.size > 1)
+  }
+
+  expect with_several > 50
 }

@@ -2,7 +2,7 @@
 import unicode
 import ./lines { Line, itemize }
 import ./menu { Total }
-import ./order { Request }
+import ./order { Finger, Side }
 import ./pricing { Quote }
 import ./sets { Outcome }
 
@@ -32,14 +32,19 @@ fn row(line: Line) -> Row {
   amount = if line.charge is some(charge) { yen(charge) } else { "in set" }
   match line.item {
     :set(name) => ["Set", name, amount]
-    :nail(:layers, request) => [place(request), request.name, amount]
-    :nail(care, request) => [place(request), "{care.name}: {request.name}", amount]
+    :art_nail(nail) => ["Art nail", place(nail.side, nail.finger), amount]
+    :nail(:layers, request) => [place(request.side, request.finger), request.name, amount]
+    :nail(care, request) => [
+      place(request.side, request.finger),
+      "{care.name}: {request.name}",
+      amount,
+    ]
     :extra_time(minutes) => ["Extra time", "{minutes} min", amount]
     :artist(name) => ["Artist", name, amount]
   }
 }
 
-fn place(request: Request) -> Text { "{request.side.name} {request.finger.name}" }
+fn place(side: Side, finger: Finger) -> Text { "{side.name} {finger.name}" }
 
 fn describe(outcome: Outcome) -> Text {
   match outcome {

@@ -278,3 +278,32 @@ test "per has to be design, nail or art_nail" with scenarios {
       == refusal(1, "in the menu, at sets[0].includes[0].per: {reason}")
   })
 }
+
+test "the receipt lists the art nails straight after the set" with scenarios {
+  accent = `
+    {"name": "Accent", "price": 1000, "art_nails": 2, "includes": [
+      {"count": 3, "kinds": ["painting", "stone"], "per": "art_nail"},
+      {"count": 1, "decorations": ["flower"], "per": "design"}
+    ]}
+    `
+  order = `{"left": {"ring": {"layers": ["flower"]}}, "right": {"ring": {"layers": ["flower"]}}}`
+  expected = """
+    Set          Accent     ¥1,000
+    Art nail     left ring  in set
+    left ring    flower     in set
+    right ring   flower     in set
+
+    Subtotal                ¥1,000
+    Tax                       ¥100
+    Total                   ¥1,100
+    Appointment             24 min
+
+    This design under each set, before tax:
+    Accent  ¥1,000
+
+    """
+
+  with_set(accent, () => {
+    expect run_command("menu -", input: order) == CommandResult { stdout: expected }
+  })
+}
