@@ -5,7 +5,7 @@
 import ./chart { Chart }
 import ./cover { Layer, are_alike, fits, is_covered_in_turn, owed, same_layers, total_charge }
 import ./menu { NailCount, SetMenu }
-import ./order { NailId, all_nails }
+import ./order { NailId, all_nails, are_in_order }
 
 // Returns the art nails that leave the least to pay, and the layers as they're then covered.
 pub fn best_art(set: SetMenu, layers: [Layer]) -> (List<NailId>, List<Layer>) {
@@ -58,11 +58,8 @@ fn wins_tie(a: [NailId], b: [NailId]) -> Bool {
   false
 }
 
-// There are at most this many nails, and they're listed once each, in the receipt's order.
 pub spec fn is_choice_of(nails: [NailId], most: Int) -> Bool {
-  nails.size <= most and every j in 0..nails.size {
-    every i in 0..j { nails[i].is_before(nails[j]) }
-  }
+  nails.size <= most and are_in_order(nails)
 }
 
 // With these art nails, `covered` is a way to have the design `layers` under the set.

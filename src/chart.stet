@@ -1,19 +1,31 @@
 // Puts a design and a set's allowances into the search's terms, and reads its answer back.
-import ./cover { Layer }
-import ./menu { Allowance, Decoration, Per }
-import ./order { NailId, all_nails }
-import ./quotas { Piece, Quota, solve }
+part proofs/chart
 
-// Names are compared once, as the chart is made.
+import ./cover {
+  Layer, are_alike, counts_by_nail, drawn, drawn_on, fits, is_covered_in_turn, is_left_out,
+  is_within, loses_a_better_layer, owed, same_layers, uncovered,
+}
+import ./menu { Allowance, Decoration, Per }
+import ./order { NailId, all_nails, are_in_order }
+import ./quotas { Piece, Quota, Seat, pieces_of, solve }
+
+// Names are compared once, as the chart is made, and not for each choice of art nails.
 pub type Chart {
   pub readonly layers: [Layer],
   pub readonly allowances: [Allowance],
-  pieces: List<Piece>,  // One for each layer.
-  // For each allowance, whether it's for each of the design's decorations.
-  takes: List<List<Bool>>,
+  decorations: Set<Decoration>,  // A piece names its decoration by a position in this.
+  pieces: List<Piece>,           // One for each layer.
+  takes: List<List<Bool>>,       // For each allowance, whether it's for each decoration.
 }
+  claim every layer in @layers { @decorations.has(layer.decoration) }
+  claim @pieces == @layers.map(layer => piece_of(layer, @decorations, counts_by_nail(@allowances)))
+  claim @takes.size == @allowances.size
+    and every at, allowance in @allowances { is_row_for(@takes[at], allowance, @decorations) }
 
 pub fn Chart.new(layers: [Layer], allowances: [Allowance]) -> Chart {
+  claim never panics
+  claim result.layers == layers and result.allowances == allowances
+
   var decorations = Set<Decoration>()
   for layer in layers { decorations.add(layer.decoration) }
   is_by_nail = allowances.any(allowance => allowance.per != :design)
@@ -23,14 +35,51 @@ pub fn Chart.new(layers: [Layer], allowances: [Allowance]) -> Chart {
     nail: if is_by_nail { layer.nail() } else { none },
   })
 
-  takes = allowances.map(allowance => decorations.map(decoration => allowance.admits(decoration)))
-  Chart { layers, allowances, pieces, takes }
+  takes = allowances.map(allowance => row_for(allowance, decorations))
+  Chart { layers, allowances, decorations, pieces, takes }
 }
 
-// Returns the same layers, covered so that the least is left to pay.
+fn row_for(allowance: Allowance, decorations: Set<Decoration>) -> List<Bool> {
+  claim never panics
+  claim is_row_for(result, allowance, decorations)
+
+  decorations.map(decoration => allowance.admits(decoration))
+}
+
+// Returns the same layers, covered so that the least is left to pay with these art nails.
 pub fn Chart.best_cover(self, art_nails: [NailId]) -> List<Layer> {
+  proved require are_in_order(art_nails)
+  claim never panics
+  claim terminates
+  claim same_layers(result, @layers) and fits(result, @allowances, art_nails)
+  claim is_covered_in_turn(result, @allowances, art_nails)
+  claim every rival: List<Layer> {
+    if are_alike(rival, @layers, @allowances) and fits(rival, @allowances, art_nails) {
+      owed(result) <= owed(rival)
+    }
+  }
+
   room = @quotas(art_nails)
   seats = solve(@pieces, room)
+  covered = @read_back(seats, room)
+  proof cover_fits(self, covered, seats, room, art_nails)
+  proof cover_is_in_turn(self, covered, seats, room, art_nails)
+  prove every rival: List<Layer> {
+    if are_alike(rival, @layers, @allowances) and fits(rival, @allowances, art_nails) {
+      owed(covered) <= owed(rival)
+    }
+  } by {
+    cover_is_cheapest(self, covered, rival, seats, room, art_nails)
+  }
+
+  covered
+}
+
+fn Chart.read_back(self, seats: [Seat], room: [Quota]) -> List<Layer> {
+  proved require pieces_of(seats) == @pieces and quotas.fits(seats, room)
+  claim never panics
+  claim same_layers(result, @layers) and @matches(result, seats, room)
+
   List.filled_by(@layers.size, at => Layer {
     ..@layers[at],
     covered_by: seats[at].home.map(home => room[home].allowance),
@@ -38,11 +87,16 @@ pub fn Chart.best_cover(self, art_nails: [NailId]) -> List<Layer> {
 }
 
 fn Chart.quotas(self, art_nails: [NailId]) -> List<Quota> {
+  proved require are_in_order(art_nails)
+  claim never panics
+  claim @are_quotas(result, art_nails, @allowances.size)
+
   var room = List<Quota>()
   for at, allowance in @allowances {
-    for nail in reach(allowance.per, art_nails) {
-      room.push(Quota { allowance: at, nail, count: allowance.count, takes: @takes[at] })
-    }
+    invariant @are_quotas(room, art_nails, at)
+
+    room += reach(allowance.per, art_nails)
+      .map(nail => Quota { allowance: at, nail, count: allowance.count, takes: @takes[at] })
   }
 
   room
@@ -50,6 +104,11 @@ fn Chart.quotas(self, art_nails: [NailId]) -> List<Quota> {
 
 // The nail of each of an allowance's quotas.
 fn reach(per: Per, art_nails: [NailId]) -> List<NailId?> {
+  proved require are_in_order(art_nails)
+  claim never panics
+  claim result.all_distinct(nail => nail)
+  claim every nail: NailId? { result.has(nail) == has_quota(per, nail, art_nails) }
+
   match per {
     :design => [none]
     :nail => all_nails.map(nail => some(nail))

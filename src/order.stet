@@ -14,6 +14,13 @@ pub spec fn NailId.is_before(self, other: NailId) -> Bool {
   if @side == other.side { Int(@finger) < Int(other.finger) } else { @side == :left }
 }
 
+// The nails are listed once each, in the receipt's order.
+pub spec fn are_in_order(nails: [NailId]) -> Bool {
+  every j in 0..nails.size {
+    every i in 0..j { nails[i].is_before(nails[j]) }
+  }
+}
+
 // From the left thumb to the right little finger.
 pub const all_nails: List<NailId> =
   Side.all.flat_map(side => Finger.all.map(finger => NailId { side, finger }))

@@ -57,6 +57,12 @@ pub spec fn pieces_of(seats: [Seat]) -> [Piece] { seats.map(seat => seat.piece) 
 
 pub spec fn same_pieces(a: [Seat], b: [Seat]) -> Bool { is_permutation(pieces_of(a), pieces_of(b)) }
 
+pub spec fn is_cheapest(seats: [Seat], quotas: [Quota]) -> Bool {
+  every rival: List<Seat> {
+    if same_pieces(rival, seats) and fits(rival, quotas) { owed(seats) <= owed(rival) }
+  }
+}
+
 // This is `cover.is_covered_in_turn`, in the search's terms.
 pub spec fn is_seated_in_turn(seats: [Seat], quotas: [Quota]) -> Bool {
   opaque
@@ -86,10 +92,7 @@ pub fn solve(pieces: [Piece], quotas: [Quota]) -> List<Seat> {
   claim never panics
   claim terminates
   claim pieces_of(result) == pieces and fits(result, quotas)
-  claim is_seated_in_turn(result, quotas)
-  claim every rival: List<Seat> {
-    if same_pieces(rival, result) and fits(rival, quotas) { owed(result) <= owed(rival) }
-  }
+  claim is_cheapest(result, quotas) and is_seated_in_turn(result, quotas)
 
   search = run_search(pieces, quotas)
   seats =

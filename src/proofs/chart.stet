@@ -1,0 +1,290 @@
+// The proof that nothing is lost in the search's terms: each cover of the layers matches a way to
+// seat the pieces, which costs the same, and one fits just if the other does.
+part of chart
+
+spec fn piece_of(layer: Layer, decorations: Set<Decoration>, is_by_nail: Bool) -> Piece {
+  piece_on(layer.decoration, if is_by_nail { layer.nail() } else { none }, decorations)
+}
+
+spec fn piece_on(decoration: Decoration, nail: NailId?, decorations: Set<Decoration>) -> Piece {
+  Piece { decoration: decorations.position(decoration) else 0, price: decoration.price, nail }
+}
+
+spec fn Chart.piece(self, layer: Layer) -> Piece {
+  piece_of(layer, @decorations, counts_by_nail(@allowances))
+}
+
+spec fn is_row_for(row: [Bool], allowance: Allowance, decorations: Set<Decoration>) -> Bool {
+  every decoration: Decoration {
+    if decorations.position(decoration) is some(at) {
+      at < row.size and row[at] == allowance.is_for(decoration)
+    }
+  }
+}
+
+spec fn has_quota(per: Per, nail: NailId?, art_nails: [NailId]) -> Bool {
+  match per {
+    :design => nail is none
+    :nail => nail is not none
+    :art_nail => nail is some(one) and art_nails.has(one)
+  }
+}
+
+// These are the quotas of the first `count` allowances, once each.
+spec fn Chart.are_quotas(self, room: [Quota], art_nails: [NailId], count: Int) -> Bool {
+  count <= @allowances.size
+    and (every quota in room {
+      quota.allowance < count
+        and quota.count == @allowances[quota.allowance].count
+        and quota.takes == @takes[quota.allowance]
+        and has_quota(@allowances[quota.allowance].per, quota.nail, art_nails)
+    })
+    and room.all_distinct(quota => (quota.allowance, quota.nail))
+    and every at in 0..count {
+      every nail: NailId? {
+        if has_quota(@allowances[at].per, nail, art_nails) {
+          find_quota(room, at, nail) is not none
+        }
+      }
+    }
+}
+
+spec fn find_quota(room: [Quota], allowance: Int, nail: NailId?) -> Int? {
+  room.find_where(quota => quota.allowance == allowance and quota.nail == nail)
+}
+
+spec fn Chart.matches(self, layers: [Layer], seats: [Seat], room: [Quota]) -> Bool {
+  layers.size == seats.size
+    and every at in 0..layers.size { @is_seat_of(seats[at], layers[at], room) }
+}
+
+spec fn Chart.is_seat_of(self, seat: Seat, layer: Layer, room: [Quota]) -> Bool {
+  seat.piece == @piece(layer)
+    and if seat.home is some(home) {
+      home < room.size
+        and room[home].is_for(seat.piece)
+        and layer.covered_by == some(room[home].allowance)
+    } else {
+      layer.covered_by is none
+    }
+}
+
+spec fn Chart.seat_of(self, layer: Layer, room: [Quota]) -> Seat {
+  if layer.covered_by is some(at) and at < @allowances.size {
+    nail: NailId? = if @allowances[at].per == :design { none } else { layer.nail() }
+    if find_quota(room, at, nail) is some(home) {
+      return Seat { piece: @piece(layer), home: Size.of(home) }
+    }
+  }
+
+  Seat { piece: @piece(layer), home: none }
+}
+
+spec fn drawn_from(layers: [Layer], quota: Quota) -> Int {
+  if quota.nail is some(nail) {
+    drawn_on(layers, quota.allowance, nail)
+  } else {
+    drawn(layers, quota.allowance)
+  }
+}
+
+proof fn same_is_owed(chart: Chart, layers: [Layer], seats: [Seat], room: [Quota]) {
+  require chart.matches(layers, seats, room)
+  claim owed(layers) == quotas.owed(seats)
+
+  if layers.size > 0 {
+    same_is_owed(chart, layers[..layers.size - 1], seats[..seats.size - 1], room)
+  }
+}
+
+proof fn same_is_drawn(
+  chart: Chart,
+  layers: [Layer],
+  seats: [Seat],
+  room: [Quota],
+  art_nails: [NailId],
+  home: Int,
+) {
+  require chart.are_quotas(room, art_nails, chart.allowances.size)
+  require chart.matches(layers, seats, room), 0 <= home < room.size
+  claim drawn_from(layers, room[home]) == quotas.drawn(seats, home)
+
+  if layers.size > 0 {
+    same_is_drawn(chart, layers[..layers.size - 1], seats[..seats.size - 1], room, art_nails, home)
+  }
+}
+
+proof fn cover_fits(
+  chart: Chart,
+  layers: [Layer],
+  seats: [Seat],
+  room: [Quota],
+  art_nails: [NailId],
+) {
+  require chart.are_quotas(room, art_nails, chart.allowances.size)
+  require same_layers(layers, chart.layers),
+    chart.matches(layers, seats, room),
+    quotas.fits(seats, room)
+  claim fits(layers, chart.allowances, art_nails)
+
+  prove every home in 0..room.size { drawn_from(layers, room[home]) <= room[home].count } by {
+    same_is_drawn(chart, layers, seats, room, art_nails, home)
+  }
+
+  prove every at in 0..chart.allowances.size {
+    is_within(layers, at, chart.allowances[at], art_nails)
+  } by {
+    allowance_is_kept(chart, layers, seats, room, art_nails, at)
+  }
+}
+
+proof fn allowance_is_kept(
+  chart: Chart,
+  layers: [Layer],
+  seats: [Seat],
+  room: [Quota],
+  art_nails: [NailId],
+  at: Int,
+) {
+  require chart.are_quotas(room, art_nails, chart.allowances.size)
+  require chart.matches(layers, seats, room), 0 <= at < chart.allowances.size
+  require every quota in room { drawn_from(layers, quota) <= quota.count }
+  claim is_within(layers, at, chart.allowances[at], art_nails)
+
+  allowance = chart.allowances[at]
+  prove if allowance.per == :design {
+    find_quota(room, at, none) is not none and drawn(layers, at) <= allowance.count
+  }
+
+  prove every nail: NailId {
+    if has_quota(allowance.per, nail, art_nails) {
+      find_quota(room, at, nail) is not none and drawn_on(layers, at, nail) <= allowance.count
+    }
+  }
+
+  prove every nail: NailId {
+    if allowance.per == :art_nail and not art_nails.has(nail) { drawn_on(layers, at, nail) == 0 }
+  }
+}
+
+proof fn rival_can_be_seated(
+  chart: Chart,
+  rival: [Layer],
+  seats: [Seat],
+  room: [Quota],
+  art_nails: [NailId],
+) {
+  require chart.are_quotas(room, art_nails, chart.allowances.size), room.size <= 1 << 48
+  require every layer in rival { chart.decorations.has(layer.decoration) }
+  require fits(rival, chart.allowances, art_nails)
+  require seats == rival.map(layer => chart.seat_of(layer, room))
+  claim chart.matches(rival, seats, room) and quotas.fits(seats, room)
+
+  prove every at in 0..rival.size { chart.is_seat_of(seats[at], rival[at], room) } by {
+    layer_can_be_seated(chart, rival, room, art_nails, at)
+  }
+
+  prove every home in 0..room.size { quotas.drawn(seats, home) <= room[home].count } by {
+    same_is_drawn(chart, rival, seats, room, art_nails, home)
+  }
+}
+
+proof fn layer_can_be_seated(
+  chart: Chart,
+  rival: [Layer],
+  room: [Quota],
+  art_nails: [NailId],
+  at: Int,
+) {
+  require chart.are_quotas(room, art_nails, chart.allowances.size), room.size <= 1 << 48
+  require 0 <= at < rival.size, chart.decorations.has(rival[at].decoration)
+  require fits(rival, chart.allowances, art_nails)
+  claim chart.is_seat_of(chart.seat_of(rival[at], room), rival[at], room)
+
+  if rival[at].covered_by is some(allowance) {
+    prove drawn_on(rival, allowance, rival[at].nail()) > 0
+    prove is_within(rival, allowance, chart.allowances[allowance], art_nails)
+  }
+}
+
+proof fn cover_is_cheapest(
+  chart: Chart,
+  layers: [Layer],
+  rival: [Layer],
+  seats: [Seat],
+  room: [Quota],
+  art_nails: [NailId],
+) {
+  require chart.are_quotas(room, art_nails, chart.allowances.size),
+    room.size <= 1 << 48,
+    rival.size <= 1 << 48
+  require chart.matches(layers, seats, room), pieces_of(seats) == chart.pieces
+  require quotas.is_cheapest(seats, room)
+  require are_alike(rival, chart.layers, chart.allowances), fits(rival, chart.allowances, art_nails)
+  claim owed(layers) <= owed(rival)
+
+  others = rival.map(layer => chart.seat_of(layer, room))
+  pieces_are_the_same(chart, rival)
+  rival_can_be_seated(chart, rival, others, room, art_nails)
+  prove pieces_of(others) == rival.map(layer => chart.piece(layer))
+  prove quotas.same_pieces(others, seats)
+  same_is_owed(chart, layers, seats, room)
+  same_is_owed(chart, rival, others, room)
+}
+
+proof fn pieces_are_the_same(chart: Chart, rival: [Layer]) {
+  require are_alike(rival, chart.layers, chart.allowances)
+  claim every layer in rival { chart.decorations.has(layer.decoration) }
+  claim is_permutation(rival.map(layer => chart.piece(layer)), chart.pieces)
+
+  permutation_all(
+    rival.map(layer => layer.decoration),
+    chart.layers.map(layer => layer.decoration),
+    decoration => chart.decorations.has(decoration),
+  )
+  if counts_by_nail(chart.allowances) {
+    a = rival.map(layer => uncovered(layer))
+    b = chart.layers.map(layer => uncovered(layer))
+    permutation_map(a, b, layer => chart.piece(layer))
+    prove a.map(layer => chart.piece(layer)) == rival.map(layer => chart.piece(layer))
+    prove b.map(layer => chart.piece(layer)) == chart.pieces
+  } else {
+    a = rival.map(layer => layer.decoration)
+    b = chart.layers.map(layer => layer.decoration)
+    permutation_map(a, b, decoration => piece_on(decoration, none, chart.decorations))
+    prove a.map(decoration => piece_on(decoration, none, chart.decorations))
+      == rival.map(layer => chart.piece(layer))
+    prove b.map(decoration => piece_on(decoration, none, chart.decorations)) == chart.pieces
+  }
+}
+
+proof fn cover_is_in_turn(
+  chart: Chart,
+  layers: [Layer],
+  seats: [Seat],
+  room: [Quota],
+  art_nails: [NailId],
+) {
+  require chart.are_quotas(room, art_nails, chart.allowances.size), room.size <= 1 << 48
+  require same_layers(layers, chart.layers), chart.matches(layers, seats, room)
+  require quotas.is_seated_in_turn(seats, room)
+  claim is_covered_in_turn(layers, chart.allowances, art_nails)
+
+  prove every rival: List<Layer> {
+    if same_layers(rival, layers) and fits(rival, chart.allowances, art_nails) {
+      every at in 0..layers.size {
+        if is_left_out(layers, rival, at) { loses_a_better_layer(rival, layers, at) }
+      }
+    }
+  } by {
+    others = rival.map(layer => chart.seat_of(layer, room))
+    rival_can_be_seated(chart, rival, others, room, art_nails)
+    prove pieces_of(others) == pieces_of(seats)
+    unfold quotas.is_seated_in_turn(seats, room)
+    prove every at in 0..layers.size {
+      if is_left_out(layers, rival, at) {
+        quotas.is_left_out(seats, others, at) and quotas.loses_a_better_layer(others, seats, at)
+      }
+    }
+  }
+}
