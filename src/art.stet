@@ -3,7 +3,10 @@
 // What a nail saves as an art nail depends on which others are, since they compete for the set's
 // other allowances. So every choice is tried. Ten nails give at most 1,024.
 import ./chart { Chart }
-import ./cover { Layer, are_alike, fits, is_covered_in_turn, owed, same_layers, total_charge }
+import ./cover {
+  Layer, are_alike, fits, is_covered_in_turn, likeness_ignores_cover, owed, same_layers,
+  total_charge,
+}
 import ./menu { NailCount, SetMenu }
 import ./order { NailId, all_nails, are_in_order }
 
@@ -21,7 +24,19 @@ pub fn best_art(set: SetMenu, layers: [Layer]) -> (List<NailId>, List<Layer>) {
 
   chart = Chart.new(layers, set.includes)
   var art_nails = List<NailId>(), covered = chart.best_cover(art_nails)
-  for choice in choices(set.art_nails) {
+  options = choices(set.art_nails)
+  for done, choice in options {
+    invariant is_choice_of(art_nails, set.art_nails)
+    invariant same_layers(covered, layers) and fits(covered, set.includes, art_nails)
+    invariant is_covered_in_turn(covered, set.includes, art_nails)
+    invariant every rival: List<Layer>, others: List<NailId> {
+      if is_use_of(set, rival, others, layers)
+          and (others.is_empty() or options[..done].has(others)) {
+        owed(covered) < owed(rival)
+          or (owed(covered) == owed(rival) and not is_preferred(others, art_nails))
+      }
+    }
+
     other = chart.best_cover(choice)
     saving = total_charge(covered) - total_charge(other)
     if saving > 0 or (saving == 0 and wins_tie(choice, art_nails)) {
@@ -30,16 +45,42 @@ pub fn best_art(set: SetMenu, layers: [Layer]) -> (List<NailId>, List<Layer>) {
     }
   }
 
+  proof likeness_ignores_cover(covered, layers)
   (art_nails, covered)
 }
 
 // Every way to pick from one to `most` nails.
 fn choices(most: NailCount) -> List<List<NailId>> {
+  claim never panics
+  claim every choice in result { is_choice_of(choice, most) }
+  claim every choice: List<NailId> {
+    if choice.size > 0 and is_choice_of(choice, most) { result.has(choice) }
+  }
+
   var found = List<List<NailId>>()
   if most == 0 { return found }
-  for nail in all_nails {
+  for at, nail in all_nails {
+    invariant every choice in found { is_choice_among(choice, most, at) }
+    invariant every choice: List<NailId> {
+      if is_choice_among(choice, most, at) { found.has(choice) }
+    }
+
+    prove nail.position() == at
+    spec before = found
     found += found.filter(choice => choice.size < most).map(choice => choice + [nail])
     found.push([nail])
+    prove every choice: List<NailId> {
+      if is_choice_among(choice, most, at + 1) { found.has(choice) }
+    } by {
+      if choice.size > 1 and choice[choice.size - 1] == nail {
+        rest = choice[..choice.size - 1]
+        prove is_choice_among(rest, most, at) and before.has(rest)
+        prove choice == rest + [nail]
+        prove before.filter(other => other.size < most).has(rest)
+      } else {
+        prove choice == [nail] or is_choice_among(choice, most, at)
+      }
+    }
   }
 
   found
@@ -87,8 +128,20 @@ pub spec fn is_first_choice(art_nails: [NailId], layers: [Layer], set: SetMenu) 
 
 // The first choice has fewer nails, or as many and the earlier one where they first differ.
 spec fn is_preferred(a: [NailId], b: [NailId]) -> Bool {
+  opaque
+
   a.size < b.size
     or (a.size == b.size and any at in 0..a.size {
       a[at].is_before(b[at]) and every earlier in 0..at { a[earlier] == b[earlier] }
     })
+}
+
+proof fn preference_is_transitive(a: [NailId], b: [NailId], c: [NailId]) {
+  about is_preferred(a, b), is_preferred(b, c)
+  claim if is_preferred(a, b) and is_preferred(b, c) { is_preferred(a, c) }
+}
+
+// It has some of the first `count` nails, and no others.
+spec fn is_choice_among(nails: [NailId], most: Int, count: Int) -> Bool {
+  nails.size > 0 and is_choice_of(nails, most) and every nail in nails { nail.position() < count }
 }

@@ -125,3 +125,9 @@ pub spec fn loses_a_better_layer(rival: [Layer], layers: [Layer], than: Int) -> 
         or (layers[at].decoration.price == price and at < than))
   }
 }
+
+pub proof fn likeness_ignores_cover(a: [Layer], b: [Layer]) {
+  require same_layers(a, b)
+  claim a.map(layer => layer.decoration) == b.map(layer => layer.decoration)
+  claim a.map(layer => uncovered(layer)) == b.map(layer => uncovered(layer))
+}

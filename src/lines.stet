@@ -21,18 +21,37 @@ pub data Line {
 
 type Topic = set | art_nails | nail(Work) | extra_time | artist
 
+// In the receipt's order.
+const topics: List<Topic> = [
+  :set,
+  :art_nails,
+  :nail(:layers),
+  :nail(:removal),
+  :nail(:repair),
+  :nail(:extension),
+  :extra_time,
+  :artist,
+]
+
 pub fn itemize(bill: Bill) -> List<Line> {
   claim charged(result) == rules.sum_of(bill)  // That's a quote's subtotal.
   claim every topic: Topic { shows(about(result, topic), bill, topic) }
 
-  lines_about(bill, :set)
-    + lines_about(bill, :art_nails)
-    + lines_about(bill, :nail(:layers))
-    + lines_about(bill, :nail(:removal))
-    + lines_about(bill, :nail(:repair))
-    + lines_about(bill, :nail(:extension))
-    + lines_about(bill, :extra_time)
-    + lines_about(bill, :artist)
+  var lines = List<Line>()
+  for done, next in topics {
+    invariant charged(lines) == topics[..done].sum(topic => share(bill, topic))
+    invariant every topic: Topic {
+      if topics[..done].has(topic) {
+        shows(about(lines, topic), bill, topic)
+      } else {
+        about(lines, topic).is_empty()
+      }
+    }
+
+    lines += lines_about(bill, next)
+  }
+
+  lines
 }
 
 fn lines_about(bill: Bill, topic: Topic) -> List<Line> {

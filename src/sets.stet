@@ -3,7 +3,8 @@ must only panic explicitly
 
 import ./art { best_art, is_choice_of, is_first_choice, is_use_of }
 import ./cover {
-  Layer, are_alike, fits, is_covered_in_turn, owed, same_decorations, same_layers, total_charge,
+  Layer, are_alike, fits, is_covered_in_turn, likeness_ignores_cover, owed, same_decorations,
+  same_layers, total_charge,
 }
 import ./menu { SetMenu, Total }
 import ./order { NailId }
@@ -194,7 +195,7 @@ pub fn choose(sets: [SetMenu], layers: [Layer], is_first_visit: Bool) -> (Design
 
     (art_nails, covered) = best_art(set, layers)
     design = Design { set, layers: covered, art_nails }
-    proof same_layers_have_same_decorations(design.layers, layers)
+    proof likeness_ignores_cover(design.layers, layers)
     price = design.price()
     offers.push(Offer { set: set.name, outcome: :priced(price) })
     if price < best.price() or (price == best.price() and best.set is none) { best = design }
@@ -206,6 +207,7 @@ pub fn choose(sets: [SetMenu], layers: [Layer], is_first_visit: Bool) -> (Design
     offer_ignores_cover(offers[at], sets[at], best.layers, layers, is_first_visit)
   }
 
+  proof likeness_ignores_cover(best.layers, layers)
   (best, offers)
 }
 
@@ -216,17 +218,13 @@ proof fn offer_ignores_cover(
   b: [Layer],
   is_first_visit: Bool,
 ) {
-  require a.map(layer => layer.decoration) == b.map(layer => layer.decoration)
+  require same_layers(a, b)
   require is_offer_for(offer, set, b, is_first_visit)
   claim is_offer_for(offer, set, a, is_first_visit)
 
+  likeness_ignores_cover(a, b)
   eligibility_ignores_fingers(set, a, b, is_first_visit)
   has_no_more_colors(b, a)
-}
-
-proof fn same_layers_have_same_decorations(a: [Layer], b: [Layer]) {
-  require same_layers(a, b)
-  claim a.map(layer => layer.decoration) == b.map(layer => layer.decoration)
 }
 
 proof fn individual_prices_are_fixed(layers: [Layer]) {
@@ -245,7 +243,12 @@ proof fn individual_prices_are_fixed(layers: [Layer]) {
   }
 }
 
-proof fn eligibility_ignores_fingers(set: SetMenu, a: [Layer], b: [Layer], is_first_visit: Bool) {
+pub proof fn eligibility_ignores_fingers(
+  set: SetMenu,
+  a: [Layer],
+  b: [Layer],
+  is_first_visit: Bool,
+) {
   require same_decorations(a, b)
   claim is_eligible(set, a, is_first_visit) == is_eligible(set, b, is_first_visit)
 
