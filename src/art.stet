@@ -4,7 +4,7 @@
 // other allowances. So every choice is tried. Ten nails give at most 1,024.
 import ./chart { Chart }
 import ./cover {
-  Layer, are_alike, fits, is_covered_in_turn, likeness_ignores_cover, owed, same_layers,
+  Layer, are_alike, drawn_on, fits, is_covered_in_turn, likeness_ignores_cover, owed, same_layers,
   total_charge,
 }
 import ./menu { NailCount, SetMenu }
@@ -134,6 +134,37 @@ spec fn is_preferred(a: [NailId], b: [NailId]) -> Bool {
     or (a.size == b.size and any at in 0..a.size {
       a[at].is_before(b[at]) and every earlier in 0..at { a[earlier] == b[earlier] }
     })
+}
+
+// The nails on which an `art_nail` allowance pays for something.
+pub spec fn nails_with_art(layers: [Layer], set: SetMenu) -> [NailId] {
+  all_nails.filter(nail => has_art(nail, layers, set))
+}
+
+spec fn has_art(nail: NailId, layers: [Layer], set: SetMenu) -> Bool {
+  any layer in layers {
+    layer.side == nail.side
+      and layer.finger == nail.finger
+      and layer.covered_by is some(at)
+      and set.includes.get(at)?.per == :art_nail
+  }
+}
+
+pub proof fn art_stays_on_its_nails(layers: [Layer], set: SetMenu, art_nails: [NailId]) {
+  require fits(layers, set.includes, art_nails)
+  claim nails_with_art(layers, set).size <= art_nails.size
+
+  prove every layer in layers {
+    if layer.covered_by is some(allowance) { drawn_on(layers, allowance, layer.nail()) > 0 }
+  }
+
+  prove every nail: NailId {
+    if has_art(nail, layers, set) { art_nails.has(nail) }
+  }
+
+  prove all_nails.all_distinct(nail => nail)
+
+  pigeonhole(nails_with_art(layers, set), nail => nail, art_nails)
 }
 
 proof fn preference_is_transitive(a: [NailId], b: [NailId], c: [NailId]) {

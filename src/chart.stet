@@ -26,14 +26,18 @@ pub fn Chart.new(layers: [Layer], allowances: [Allowance]) -> Chart {
   claim never panics
   claim result.layers == layers and result.allowances == allowances
 
-  var decorations = Set<Decoration>()
-  for layer in layers { decorations.add(layer.decoration) }
   is_by_nail = allowances.any(allowance => allowance.per != :design)
-  pieces = layers.map(layer => Piece {
-    decoration: decorations.position(layer.decoration) else panic("every decoration was added"),
-    price: layer.decoration.price,
-    nail: if is_by_nail { layer.nail() } else { none },
-  })
+  var decorations = Set<Decoration>(), pieces = List<Piece>()
+  for done, layer in layers {
+    invariant every earlier in layers[..done] { decorations.has(earlier.decoration) }
+    invariant pieces.size == done
+      and every at in 0..done { pieces[at] == piece_of(layers[at], decorations, is_by_nail) }
+
+    decoration = decorations.position(layer.decoration) else decorations.size
+    if decoration == decorations.size { decorations.add(layer.decoration) }
+    nail: NailId? = if is_by_nail { layer.nail() } else { none }
+    pieces.push(Piece { decoration, price: layer.decoration.price, nail })
+  }
 
   takes = allowances.map(allowance => row_for(allowance, decorations))
   Chart { layers, allowances, decorations, pieces, takes }

@@ -1,6 +1,7 @@
 // Prices an order from a menu.
 must only panic explicitly
 
+import ./art
 import ./cover { Layer, owed }
 import ./menu { Artist, Menu, Minutes, Period, Section, Service, Total }
 import ./order { Finger, Order, Request, Side }
@@ -92,6 +93,15 @@ pub fn quote(menu: Menu, order: Order) -> Quote {
   // Whatever the sets say, the salon never pays the customer, and a set never costs extra.
   claim if succeeds {
     0 <= cost(result.bill.design) <= rules.list_price(menu, order)
+  }
+
+  // The salon never gives away art on more nails than the set sells.
+  claim if succeeds and result.bill.design.set is some(set) {
+    art.nails_with_art(result.bill.design.layers, set).size <= set.art_nails
+  } by {
+    if result.bill.design.set is some(chosen) {
+      art.art_stays_on_its_nails(result.bill.design.layers, chosen, result.bill.design.art_nails)
+    }
   }
 
   // Either way, the tax is never negative, nor more than the rate on what the salon keeps.
