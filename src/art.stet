@@ -26,9 +26,6 @@ pub fn best_art(set: SetMenu, layers: [Layer]) -> (List<NailId>, List<Layer>) {
   var art_nails = List<NailId>(), covered = chart.best_cover(art_nails)
   options = choices(set.art_nails)
   for done, choice in options {
-    invariant is_choice_of(art_nails, set.art_nails)
-    invariant same_layers(covered, layers) and fits(covered, set.includes, art_nails)
-    invariant is_covered_in_turn(covered, set.includes, art_nails)
     invariant every rival: List<Layer>, others: List<NailId> {
       if is_use_of(set, rival, others, layers)
           and (others.is_empty() or options[..done].has(others)) {
@@ -65,7 +62,6 @@ fn choices(most: NailCount) -> List<List<NailId>> {
       if is_choice_among(choice, most, at) { found.has(choice) }
     }
 
-    prove nail.position() == at
     spec before = found
     found += found.filter(choice => choice.size < most).map(choice => choice + [nail])
     found.push([nail])
@@ -75,10 +71,6 @@ fn choices(most: NailCount) -> List<List<NailId>> {
       if choice.size > 1 and choice[choice.size - 1] == nail {
         rest = choice[..choice.size - 1]
         prove is_choice_among(rest, most, at) and before.has(rest)
-        prove choice == rest + [nail]
-        prove before.filter(other => other.size < most).has(rest)
-      } else {
-        prove choice == [nail] or is_choice_among(choice, most, at)
       }
     }
   }
@@ -157,12 +149,6 @@ pub proof fn art_stays_on_its_nails(layers: [Layer], set: SetMenu, art_nails: [N
   prove every layer in layers {
     if layer.covered_by is some(allowance) { drawn_on(layers, allowance, layer.nail()) > 0 }
   }
-
-  prove every nail: NailId {
-    if has_art(nail, layers, set) { art_nails.has(nail) }
-  }
-
-  prove all_nails.all_distinct(nail => nail)
 
   pigeonhole(nails_with_art(layers, set), nail => nail, art_nails)
 }

@@ -48,7 +48,6 @@ proof fn costs_no_more(a: Design, b: Design, menu: Menu, order: Order, swapped: 
   }
 
   prove owed(rival.layers) == owed(b.layers)
-  prove is_bill_for(rival, a.layers)
   prove is_allowed(rival, menu.sets, order.first_visit)
 }
 
@@ -105,7 +104,6 @@ proof fn mirror_fits(
   prove every at in 0..allowances.size {
     is_within(mirror_layers(layers), at, allowances[at], mirrored)
   } by {
-    prove drawn(mirror_layers(layers), at) == drawn(layers, at)
     prove every nail: NailId {
       drawn_on(mirror_layers(layers), at, nail) == drawn_on(layers, at, mirror_nail(nail))
     } by {

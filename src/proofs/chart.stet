@@ -155,16 +155,6 @@ proof fn allowance_is_kept(
   prove if allowance.per == :design {
     find_quota(room, at, none) is not none and drawn(layers, at) <= allowance.count
   }
-
-  prove every nail: NailId {
-    if has_quota(allowance.per, nail, art_nails) {
-      find_quota(room, at, nail) is not none and drawn_on(layers, at, nail) <= allowance.count
-    }
-  }
-
-  prove every nail: NailId {
-    if allowance.per == :art_nail and not art_nails.has(nail) { drawn_on(layers, at, nail) == 0 }
-  }
 }
 
 proof fn rival_can_be_seated(
@@ -184,6 +174,7 @@ proof fn rival_can_be_seated(
     layer_can_be_seated(chart, rival, room, art_nails, at)
   }
 
+  // A quota holds just what the rival draws from its allowance on its nail.
   prove every home in 0..room.size { quotas.drawn(seats, home) <= room[home].count } by {
     same_is_drawn(chart, rival, seats, room, art_nails, home)
   }
@@ -200,11 +191,6 @@ proof fn layer_can_be_seated(
   require 0 <= at < rival.size, chart.decorations.has(rival[at].decoration)
   require fits(rival, chart.allowances, art_nails)
   claim chart.is_seat_of(chart.seat_of(rival[at], room), rival[at], room)
-
-  if rival[at].covered_by is some(allowance) {
-    prove drawn_on(rival, allowance, rival[at].nail()) > 0
-    prove is_within(rival, allowance, chart.allowances[allowance], art_nails)
-  }
 }
 
 proof fn cover_is_cheapest(
@@ -227,9 +213,10 @@ proof fn cover_is_cheapest(
   pieces_are_the_same(chart, rival)
   rival_can_be_seated(chart, rival, others, room, art_nails)
   prove pieces_of(others) == rival.map(layer => chart.piece(layer))
-  prove quotas.same_pieces(others, seats)
-  same_is_owed(chart, layers, seats, room)
+
+  // The seats are the cheapest, and each cover costs what its seats do.
   same_is_owed(chart, rival, others, room)
+  same_is_owed(chart, layers, seats, room)
 }
 
 proof fn pieces_are_the_same(chart: Chart, rival: [Layer]) {
@@ -237,11 +224,6 @@ proof fn pieces_are_the_same(chart: Chart, rival: [Layer]) {
   claim every layer in rival { chart.decorations.has(layer.decoration) }
   claim is_permutation(rival.map(layer => chart.piece(layer)), chart.pieces)
 
-  permutation_all(
-    rival.map(layer => layer.decoration),
-    chart.layers.map(layer => layer.decoration),
-    decoration => chart.decorations.has(decoration),
-  )
   if counts_by_nail(chart.allowances) {
     a = rival.map(layer => uncovered(layer))
     b = chart.layers.map(layer => uncovered(layer))
@@ -280,7 +262,6 @@ proof fn cover_is_in_turn(
     others = rival.map(layer => chart.seat_of(layer, room))
     rival_can_be_seated(chart, rival, others, room, art_nails)
     prove pieces_of(others) == pieces_of(seats)
-    unfold quotas.is_seated_in_turn(seats, room)
     prove every at in 0..layers.size {
       if is_left_out(layers, rival, at) {
         quotas.is_left_out(seats, others, at) and quotas.loses_a_better_layer(others, seats, at)
