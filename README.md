@@ -51,8 +51,9 @@ menu says otherwise. Only a menu's `decorations` is required.
 | Menu | |
 |-|-|
 | `decorations` | Each has a `name`, a `kind` (`color`, `painting` or `stone`), a `price` and `minutes`, for one layer on one nail. |
-| `sets` | Each has a `name`, a `price` and what it `includes`. It may add the conditions `first_visit_only`, `max_colors` and `not_with`, a list of decorations. |
+| `sets` | Each has a `name`, a `price` and what it `includes`. It may add the conditions `first_visit_only`, `max_colors` and `not_with`, a list of decorations. Its `art_nails`, from 0 (the default) to 10, is the most nails on both hands together that may be its art nails. |
 | a set's `includes` | Each allowance covers up to `count` layers that are of one of its `kinds` or among its `decorations`. Allowances may overlap. |
+| an allowance's `per` | What its `count` applies to: `design` is both hands together (the default), `nail` is each of the ten nails, and `art_nail` is each of the set's art nails. |
 | `removals`, `repairs`, `extensions` | Each has a `name`, a `price` and `minutes`, for one nail. |
 | `artists` | Each has a `name` and a `surcharge`. |
 | `extra_time` | The `minutes` and `price` of one block. |
@@ -69,21 +70,48 @@ menu says otherwise. Only a menu's `decorations` is required.
 Names have to match exactly. Two that look alike but are encoded differently, such as ゴ as one
 character and as コ with a mark, are different names.
 
+## Sets that are sold by the nail
+
+This is "a color on every nail, and art on any two: a painting and three stones each":
+
+```json
+{"name": "Two Art", "price": 6500, "art_nails": 2, "includes": [
+  {"count": 1, "kinds": ["color"], "per": "nail"},
+  {"count": 1, "kinds": ["painting"], "per": "art_nail"},
+  {"count": 3, "kinds": ["stone"], "per": "art_nail"}
+]}
+```
+
+All of a set's `art_nail` allowances share the same art nails, and what one nail doesn't use is lost.
+A menu is refused if a set has such an allowance and no art nails, or art nails and no such allowance.
+
+The order doesn't name the art nails. The library picks those that make the set cheapest, which aren't
+always the dearest nails. Of equally cheap choices it takes the fewest nails, and then the earliest,
+from the left thumb to the right little finger. The receipt has a row "Art nail" for each, and a
+caller finds the same list in `quote.bill.design.art_nails`.
+
+Every choice is tried, so a set with two art nails is priced 56 times, and one with five 638 times.
+An order of 60 layers against 20 sets with five art nails each takes about 0.2 s.
+
 ## What's proved, and what's tested
 
 Proved of `quote`, for every menu and order:
 
 - It always ends and never panics, so an order gets either a price or a refusal.
 - An order is refused just when it asks for something that isn't on the menu, or the menu repeats a
-  name or has a set that names an unknown decoration.
+  name, or a set names an unknown decoration, has art nails and no `art_nail` allowance, or the reverse.
 - The bill lists each layer, removal, repair and extension once, on its own finger and at the menu's
   price. Each layer is either covered or charged.
 - The customer is eligible for the set, and the set covers no more than it includes: only an
-  allowance's own kinds and decorations, up to its count.
-- No other eligible set, no other use of its allowances and no individual pricing is cheaper. A set
-  wins a tie with individual prices, and the earlier set wins a tie with a later one.
-- A charged layer could only have been covered by leaving out a dearer one, or an earlier one of the
-  same price.
+  allowance's own kinds and decorations, up to its count on both hands, on each nail or on each art
+  nail. Its `art_nail` allowances cover nothing on other nails, and are never used on more nails than
+  it sells.
+- No other eligible set, choice of art nails or use of allowances is cheaper, and nor is individual
+  pricing. A set wins a tie with individual prices, and the earlier set wins a tie with a later one.
+- Of equally cheap choices of art nails, the bill has the fewest, and then the earliest. They're listed
+  once each and in order, and there are none at individual prices.
+- With those art nails, a charged layer could only have been covered by leaving out a dearer one, or an
+  earlier one of the same price.
 - The comparison has each set once, at its own lowest price or with a true reason against it.
 - The subtotal is that design, the nails' care, extra time and the surcharge. No amount can overflow.
 - If prices include tax, the total is the subtotal, and the tax is total × rate ÷ (100 + rate). If they
@@ -92,22 +120,23 @@ Proved of `quote`, for every menu and order:
 - The appointment is the fewest whole slots that hold all the work.
 - Swapping the hands changes neither the total, the tax, the length, nor whether the order is refused.
 
-Proved of the receipt's lines (src/lines.stet): the set, each layer, removal, repair and extension,
-the extra time and the artist have one line each, with the bill's finger, name and price. A covered
-layer has no charge, and the lines add up to the subtotal.
+Proved of the receipt's lines (src/lines.stet): the set, each art nail, layer, removal, repair and
+extension, the extra time and the artist have one line each, with the bill's finger, name and price. An
+art nail or a covered layer has no charge, and the lines add up to the subtotal.
 
-A search proposes how to use a set's allowances, and a check (src/certificate.stet) confirms on every
-call that the proposal is valid and that none is cheaper. The check is proved right, and the search
-is proved to pass it. The proofs rely on what Stet's standard library says of itself, and on memory
-not running out. They don't say how long a call takes.
+For each choice of art nails, a search proposes how to use a set's allowances, and a check
+(src/certificate.stet) confirms on every call that the proposal is valid and that none is cheaper. The
+check is proved right, and the search is proved to pass it. The proofs rely on what Stet's standard
+library says of itself, and on memory not running out. They don't say how long a call takes.
 
 Only tested:
 
-- Writing the lines, the totals and the comparison out as text (src/receipt.stet). Whole receipts are
-  compared with those of a model that tries every possibility.
+- Writing the lines, the totals and the comparison out as text (src/receipt.stet), and that the art
+  nails come straight after the set. Whole receipts are compared with those of a model that tries every
+  possibility.
 - That a menu gives the same bill, comparison and length with `prices_include_tax` true as with it
   false. The rules above are proved for both.
 - Reading JSON, the command's messages and its exit codes.
 - Adding the library to another project, and calling it from there.
 - Which mistake a refusal names, and which reason is shown when several rule a set out.
-- Speed, on a design of 200,000 layers.
+- Speed, on a design of 200,000 layers, and on 60 layers against 20 sets with five art nails each.
