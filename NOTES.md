@@ -1,7 +1,13 @@
 # Notes
 
 ## Open questions about the spec
-None.
+- Should free removals count toward which set is cheapest? The ticket that added them doesn't say.
+  They do, since rule 3 would break otherwise: eight ¥550 nails with ¥150 of gel on each would cost ¥5,600
+  at individual prices, when a ¥4,500 set covers it all. So a set can win on removals alone, even for
+  an order with no layers.
+- How should the comparison show them? The ticket doesn't say that either. A set's price there is still
+  the design's alone, so the lowest one may not be the set on the bill. To explain that, a set that
+  would save anything on removals has a third column, such as "saves ¥1,500 on removal".
 
 ## Rules that must always hold
 1. Every layer on every nail is either covered by the set or charged once, at its menu price.
@@ -10,7 +16,8 @@ None.
    than it sells.
 3. The customer gets the cheapest eligible set, with its included decorations used where they save
    most, or individual prices if those are lower. No other choice of art nails would cost less. That's
-   so whether or not prices include tax.
+   so whether or not prices include tax. The cheapest is the one that leaves the least to pay on the
+   whole bill, so the removals that a set makes free count in its favor.
 4. Swapping the left and right hands never changes the total or the tax by a yen.
 5. The subtotal is the design, removal, repairs, extensions, extra time and surcharge, each counted
    once. Tax is worked out once, on the whole bill, and a fraction of a yen is dropped.
@@ -22,6 +29,9 @@ None.
    Any other order gets a price.
 8. The receipt shows every charge once, on its own finger, in lines that add up to the subtotal.
 9. The comparison shows each set at its own lowest price, or with a true reason against it.
+10. Every removal that's ordered is on the receipt once. It's free just when the set on the bill names
+    it, and is otherwise charged at its menu price.
+11. A free removal takes as long as one that's paid for.
 
 ## Other rules
 - A menu's prices are before tax, unless its `prices_include_tax` is true. Then all of them include
@@ -46,7 +56,11 @@ None.
   right little finger.
 - With the art nails settled, the earlier of equally priced layers is covered first, in that same order.
 - The receipt has a row for each art nail, straight after the set's and in that order. It charges nothing.
-- A set never covers removal, repairs or extensions.
+- A set never covers repairs or extensions, even one that has a free removal's name.
+- A free removal is free on any number of nails, with or without layers. It uses no allowance, and
+  doesn't make its nail an art nail.
+- A menu is refused if a set's `free_removals` has a name that isn't among its removals, even if the
+  customer isn't eligible for that set. A name that's listed twice counts once.
 - `max_colors` counts the different decorations of kind `color` on both hands, covered or not.
 - Extra time is charged by the started block, and the whole block is added to the appointment.
 - Layers may be stacked in any order, and repeated.
