@@ -48,6 +48,9 @@ pub data SetMenu {
   max_colors: Size? = none,   // How many different colors the whole design may have.
   not_with: List<Text> = [],  // Decorations that rule this set out.
   art_nails: NailCount = 0,   // The most nails that its `art_nail` allowances may be used on.
+
+  // Removals that cost nothing with this set, on any number of nails.
+  free_removals: List<Text> = [],
 }
 
 // A removal, a repair or an extension, for one nail.
@@ -82,6 +85,7 @@ pub type MenuError =
   | unknown_in_set(set: Text, decoration: Text)
   | no_art_nails(set: Text)
   | no_art_allowance(set: Text)
+  | unknown_removal(set: Text, removal: Text)
 
 pub MenuError is Shown {
   fn text(self) -> Text {
@@ -91,6 +95,8 @@ pub MenuError is Shown {
         "the set \"{set}\" names \"{decoration}\", which isn't among the menu's decorations"
       :no_art_nails(set) => "the set \"{set}\" has an allowance per art_nail, but no art_nails"
       :no_art_allowance(set) => "the set \"{set}\" has art_nails, but no allowance per art_nail"
+      :unknown_removal(set, removal) =>
+        "the set \"{set}\" names \"{removal}\", which isn't among the menu's removals"
     }
   }
 }
@@ -107,6 +113,7 @@ pub fn Menu.mistake(self) -> MenuError? {
     else repeated(:artist, @artists.map(entry => entry.name))
     else @unknown_in_set()
     else @unmatched_art()
+    else @unknown_removal()
 }
 
 pub spec fn Menu.is_sound(self) -> Bool {
@@ -117,7 +124,8 @@ pub spec fn Menu.is_sound(self) -> Bool {
     and @extensions.all_distinct(entry => entry.name)
     and @artists.all_distinct(entry => entry.name)
     and (every set in @sets { @sells_all_of(set) })
-    and every set in @sets { set.has_matching_art() }
+    and (every set in @sets { set.has_matching_art() })
+    and every set in @sets { @offers_removals_of(set) }
 }
 
 // It has art nails just if it has an allowance for them.
@@ -132,6 +140,12 @@ pub spec fn Menu.sells(self, name: Text) -> Bool {
 spec fn Menu.sells_all_of(self, set: SetMenu) -> Bool {
   (every name in set.not_with { @sells(name) }) and every allowance in set.includes {
     every name in allowance.decorations { @sells(name) }
+  }
+}
+
+spec fn Menu.offers_removals_of(self, set: SetMenu) -> Bool {
+  every name in set.free_removals {
+    any entry in @removals { entry.name == name }
   }
 }
 
@@ -154,6 +168,18 @@ fn Menu.unmatched_art(self) -> MenuError? {
     has_allowance = set.includes.any(allowance => allowance.per == :art_nail)
     if has_allowance and set.art_nails == 0 { return :no_art_nails(set.name) }
     if not has_allowance and set.art_nails > 0 { return :no_art_allowance(set.name) }
+  }
+
+  none
+}
+
+fn Menu.unknown_removal(self) -> MenuError? {
+  claim (result is none) == every set in @sets { @offers_removals_of(set) }
+
+  for set in @sets {
+    for name in set.free_removals {
+      if not @removals.any(entry => entry.name == name) { return :unknown_removal(set.name, name) }
+    }
   }
 
   none

@@ -307,3 +307,34 @@ test "the receipt lists the art nails straight after the set" with scenarios {
     expect run_command("menu -", input: order) == CommandResult { stdout: expected }
   })
 }
+
+const refill_menu: Str = `
+  {
+    "decorations": [{"name": "nude", "kind": "color", "price": 550, "minutes": 3}],
+    "sets": [
+      {"name": "Refill", "price": 4500, "free_removals": ["our gel"],
+       "includes": [{"count": 1, "kinds": ["color"], "per": "nail"}]}
+    ],
+    "removals": [
+      {"name": "our gel", "price": 150, "minutes": 2},
+      {"name": "acrylic", "price": 400, "minutes": 5}
+    ],
+    "repairs": [{"name": "crack", "price": 500, "minutes": 6}]
+  }
+  `
+
+test "free_removals has to be a list of the menu's removals" with scenarios {
+  (value, message) = each(
+    (
+      `["crack"], "first_visit_only": true`,
+      `the set "Refill" names "crack", which isn't among the menu's removals`,
+    ),
+    (`"our gel"`, "in the menu, at sets[0].free_removals: must be a list"),
+    ("null", "in the menu, at sets[0].free_removals: is null"),
+  )
+
+  salon = refill_menu.replace(`["our gel"]`, value)
+  scenarios.run(main, autostart: false, files: [("menu", salon.bytes)], () => {
+    expect run_command("menu -", input: `{}`) == refusal(1, message)
+  })
+}
