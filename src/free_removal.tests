@@ -1,5 +1,5 @@
 // Sets that come with free removal, as a caller of the library sees them.
-import nailprice { Allowance, Decoration, Menu, Order, Service, SetMenu, quote }
+import nailprice { Allowance, Decoration, Hand, Menu, Nail, Order, Quote, Service, SetMenu, quote }
 
 fn salon(sets: List<SetMenu>) -> Menu {
   Menu {
@@ -27,4 +27,74 @@ test "a free removal has to be a removal, even in a set that the customer can't 
   name = each("crack", "nude", "Our gel", "")
   set = SetMenu { ..refill, free_removals: ["our gel", name], first_visit_only: each(false, true) }
   expect quote(salon([plain, set]), Order {}) fails :unknown_removal("Refill", name)
+}
+
+const over_gel = Nail { layers: ["nude"], existing: "our gel" }
+const over_acrylic = Nail { layers: ["nude"], existing: "acrylic" }
+const all_gel = Order { left: Hand.all(over_gel), right: Hand.all(over_gel) }
+
+const gel_and_acrylic = Order {
+  left: Hand.all(over_gel),
+  right: Hand {
+    ..Hand.all(over_acrylic),
+    thumb: Nail { ..over_acrylic, damage: "crack", extension: "acrylic" },
+  },
+}
+
+fn which_are_free(priced: Quote) -> List<Bool> { priced.bill.removals.map(item => item.is_free) }
+
+fn summary(priced: Quote) -> Text {
+  set = priced.bill.design.set?.name else "no set"
+  "{set}: {priced.subtotal}, {priced.total} with tax, {priced.minutes} min"
+}
+
+test "a removal that the set names is free on every nail, and still takes its time" {
+  priced = quote(salon([refill]), all_gel)
+  expect which_are_free(priced) == [true; 10]
+  expect summary(priced) == "Refill: 4500, 4950 with tax, 50 min"
+}
+
+test "a removal is free on a nail that gets no layers" {
+  right = Hand { ..all_gel.right, little: Nail { existing: "our gel" } }
+  priced = quote(salon([refill]), Order { ..all_gel, right })
+  expect which_are_free(priced) == [true; 10]
+  expect summary(priced) == "Refill: 4500, 4950 with tax, 47 min"
+}
+
+test "a removal that the set doesn't name is charged" {
+  priced = quote(salon([refill]), gel_and_acrylic)
+  expect which_are_free(priced) == List.filled(5, true) + List.filled(5, false)
+  expect summary(priced) == "Refill: 8200, 9020 with tax, 83 min"
+}
+
+test "a name that's listed twice counts once, and an extension of that name is charged" {
+  set = SetMenu { ..refill, free_removals: ["acrylic", "our gel", "acrylic"] }
+  priced = quote(Menu { ..salon([set]), prices_include_tax: true }, gel_and_acrylic)
+  expect which_are_free(priced) == [true; 10]
+  expect (priced.bill.repairs + priced.bill.extensions).map(item => item.is_free) == [false, false]
+  expect summary(priced) == "Refill: 6200, 6200 with tax, 83 min"
+  expect priced.tax == 563
+}
+
+test "removal is charged at individual prices" {
+  priced = quote(salon([refill]), Order { left: Hand { thumb: over_gel } })
+  expect which_are_free(priced) == [false]
+  expect summary(priced) == "no set: 700, 770 with tax, 5 min"
+}
+
+test "removal is charged if the customer can't have the set" {
+  priced = quote(salon([SetMenu { ..refill, first_visit_only: true }]), all_gel)
+  expect which_are_free(priced) == [false; 10]
+  expect summary(priced) == "no set: 7000, 7700 with tax, 50 min"
+}
+
+test "a free removal uses no allowance, and makes no art nail" {
+  includes: List<Allowance> = [Allowance { count: 1, kinds: [:color], per: :art_nail }]
+  priced = quote(salon([SetMenu { ..refill, price: 500, art_nails: 2, includes }]), Order {
+    left: Hand.all(Nail { existing: "our gel" }),
+    right: Hand { ring: over_gel },
+  })
+
+  expect priced.bill.design.art_nails == [nailprice.NailId { side: :right, finger: :ring }]
+  expect summary(priced) == "Refill: 500, 550 with tax, 15 min"
 }

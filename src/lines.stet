@@ -16,7 +16,7 @@ pub type Item =
 
 pub data Line {
   item: Item,
-  charge: Total?,  // It's none for an art nail, and for a layer that the set covers.
+  charge: Total?,  // It's none for an art nail, a layer that the set covers, or a free removal.
 }
 
 type Topic = set | art_nails | nail(Work) | extra_time | artist
@@ -99,7 +99,7 @@ fn care_lines(work: Work, care: [Care]) -> List<Line> {
 
   care.map(item => Line {
     item: :nail(work, Request { side: item.side, finger: item.finger, name: item.service.name }),
-    charge: item.service.price,
+    charge: if item.is_free { none } else { i128(item.service.price) },
   })
 }
 

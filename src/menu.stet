@@ -53,6 +53,8 @@ pub data SetMenu {
   free_removals: List<Text> = [],
 }
 
+pub fn SetMenu.waives(self, removal: Service) -> Bool { @free_removals.has(removal.name) }
+
 // A removal, a repair or an extension, for one nail.
 pub data Service { name: Text, price: Yen, minutes: Minutes }
 

@@ -3,13 +3,18 @@ must only panic explicitly
 
 import ./art
 import ./cover { Layer, owed }
-import ./menu { Artist, Menu, Minutes, Period, Section, Service, Total }
+import ./menu { Artist, Menu, Minutes, Period, Section, Service, SetMenu, Total }
 import ./order { Finger, Order, Request, Side }
 import ./rules
 import ./sets { Design, Offer, agrees_with, compares, cost, is_allowed, is_cheapest, is_in_turn }
 
 // A removal, a repair or an extension on one nail.
-pub data Care { side: Side, finger: Finger, service: Service }
+pub data Care {
+  side: Side,
+  finger: Finger,
+  service: Service,
+  is_free: Bool = false,  // It's a removal that comes with the set.
+}
 
 // The whole blocks of time that were bought.
 pub data ExtraTime { minutes: Total = 0, price: Total = 0 }
@@ -119,6 +124,7 @@ pub fn quote(menu: Menu, order: Order) -> Quote {
     )
   }
 
+  removals = look_up_care(:removal, menu.removals, order.requests(:removal))
   (design, offers) = sets.choose(menu.sets, layers, order.first_visit)
   prove rules.requests_for(design.layers) == rules.requests_for(layers)
   prove rules.lists_every_layer(design.layers, menu, order)
@@ -132,8 +138,8 @@ pub fn quote(menu: Menu, order: Order) -> Quote {
   }
 
   bill = Bill {
+    removals: mark_free(removals, design.set),
     design,
-    removals: look_up_care(:removal, menu.removals, order.requests(:removal)),
     repairs: look_up_care(:repair, menu.repairs, order.requests(:repair)),
     extensions: look_up_care(:extension, menu.extensions, order.requests(:extension)),
     artist: look_up_artist(menu, order.artist),
@@ -146,6 +152,10 @@ pub fn quote(menu: Menu, order: Order) -> Quote {
   Quote { bill, offers, subtotal, tax, total, minutes, prices_include_tax: menu.prices_include_tax }
 }
 
+fn mark_free(removals: [Care], chosen: SetMenu?) -> List<Care> {
+  removals.map(item => Care { ..item, is_free: chosen is some(set) and set.waives(item.service) })
+}
+
 fn Bill.subtotal(self) -> Total {
   claim 0 <= result <= 1 << 120
 
@@ -156,7 +166,7 @@ fn Bill.subtotal(self) -> Total {
 fn care_price(care: [Care]) -> Total {
   claim 0 <= result <= 1 << 111
 
-  care.sum(item => i128(item.service.price))
+  care.sum(item => if item.is_free { 0 } else { i128(item.service.price) })
 }
 
 fn tax_and_total(subtotal: Total, menu: Menu) -> (Total, Total) {
@@ -168,7 +178,7 @@ fn tax_and_total(subtotal: Total, menu: Menu) -> (Total, Total) {
   (tax, subtotal + tax)
 }
 
-// A layer takes just as long to paint when a set pays for it.
+// A layer or a removal takes just as long when a set pays for it.
 fn Bill.minutes(self) -> Total {
   care = care_minutes(@removals) + care_minutes(@repairs) + care_minutes(@extensions)
   @design.layers.sum(layer => i128(layer.decoration.minutes)) + care + @extra_time.minutes

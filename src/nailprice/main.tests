@@ -338,3 +338,19 @@ test "free_removals has to be a list of the menu's removals" with scenarios {
     expect run_command("menu -", input: `{}`) == refusal(1, message)
   })
 }
+
+test "each free removal keeps its row, and is in the set" with scenarios {
+  fingers = ["thumb", "index", "middle", "ring", "little"]
+  nail = `{"layers": ["nude"], "existing": "our gel"}`
+  nails = fingers.map(finger => "\"{finger}\": {nail}").join(", ")
+  order = `{"left": {NAILS}, "right": {NAILS}}`.replace("NAILS", nails)
+  removals = ["left", "right"].flat_map(
+    side => fingers.map(finger => "{side} {finger} removal: our gel in set")
+  )
+
+  scenarios.run(main, autostart: false, files: [("menu", refill_menu.bytes)], () => {
+    rows = last_rows(run_command("menu -", input: order).stdout, 18)
+    expect rows[..10] == removals
+    expect rows[11..15] == ["Subtotal ¥4,500", "Tax ¥450", "Total ¥4,950", "Appointment 50 min"]
+  })
+}
