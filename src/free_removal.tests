@@ -98,3 +98,38 @@ test "a free removal uses no allowance, and makes no art nail" {
   expect priced.bill.design.art_nails == [nailprice.NailId { side: :right, finger: :ring }]
   expect summary(priced) == "Refill: 500, 550 with tax, 15 min"
 }
+
+test "a set is chosen if its free removals make it cheaper than individual prices" {
+  four = Hand { ..Hand.all(over_gel), little: Nail {} }  // Eight layers are only ¥4,400.
+  expect summary(quote(salon([refill]), Order { left: four, right: four }))
+    == "Refill: 4500, 4950 with tax, 40 min"
+}
+
+test "a dearer set is chosen just if its free removals make up the difference" {
+  menu = salon(if each(false, true) { [plain, refill] } else { [refill, plain] })
+  expect summary(quote(menu, all_gel)) == "Refill: 4500, 4950 with tax, 50 min"
+
+  nude = Hand.all(Nail { layers: ["nude"] })
+  priced = quote(menu, Order { left: Hand { ..nude, thumb: over_gel }, right: nude })
+  expect which_are_free(priced) == [false]
+  expect summary(priced) == "Plain: 4150, 4565 with tax, 32 min"
+}
+
+test "ties are judged with the removals counted" {
+  tied = SetMenu { ..refill, price: 5500 }
+  expect quote(salon([plain, tied]), all_gel).bill.design.set == plain
+  expect quote(salon([tied, plain]), all_gel).bill.design.set == tied
+
+  twice = SetMenu { ..refill, price: 7000, free_removals: ["our gel", "our gel"] }
+  expect quote(salon([twice]), all_gel).bill.design.set == twice
+  expect quote(salon([SetMenu { ..twice, price: 7001 }]), all_gel).bill.design.set is none
+}
+
+test "a set can win on its removals alone, however dear they are" {
+  removals: List<Service> = [
+    Service { name: "our gel", price: each(450, Int.max_value()), minutes: 2 },
+  ]
+  bare = Hand.all(Nail { existing: "our gel" })
+  expect summary(quote(Menu { ..salon([refill]), removals }, Order { left: bare, right: bare }))
+    == "Refill: 4500, 4950 with tax, 20 min"
+}

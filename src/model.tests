@@ -195,6 +195,15 @@ const places: List<Text> = ["left", "right"].flat_map(
 
 fn yen(amount: Int) -> Text { "¥{amount.with_commas()}" }
 
+fn is_free(removal: Text, chosen: SetMenu?) -> Bool {
+  chosen is some(set) and set.free_removals.any(name => name == removal)
+}
+
+fn removal_charge(salon: Menu, nails: [Nail], set: SetMenu?) -> Int {
+  charged = nails.filter_map(nail => nail.existing).filter(name => not is_free(name, set))
+  charged.sum(name => salon.removals[position(name)].price)
+}
+
 // The receipt has " | " between its columns.
 data Expected { set: Text?, tax: Int, total: Int, minutes: Int, receipt: List<Text> }
 
@@ -221,7 +230,7 @@ fn model(salon: Menu, wanted: Order) -> Expected {
   }
 
   options.push((none, design.sum(entry => entry.price)))
-  options.sort_by(option => option.1)
+  options.sort_by(option => option.1 + removal_charge(salon, nails, option.0))
   chosen = options[0].0
 
   var rows = List<Text>()
@@ -246,8 +255,14 @@ fn model(salon: Menu, wanted: Order) -> Expected {
   ] {
     for at, request in asked {
       name = request else continue
-      services.push(listed[position(name)])
-      rows.push("{places[at]} | {label}: {name} | {yen(listed[position(name)].price)}")
+      service = listed[position(name)]
+      if label == "removal" and is_free(name, chosen) {
+        services.push(Service { ..service, price: 0 })
+        rows.push("{places[at]} | {label}: {name} | in set")
+      } else {
+        services.push(service)
+        rows.push("{places[at]} | {label}: {name} | {yen(service.price)}")
+      }
     }
   }
 
@@ -348,4 +363,29 @@ test "the art nails match the model's where their allowances overlap with others
   }
 
   expect with_several > 50
+}
+
+test "sets with free removals match the model, with the hands either way round" {
+  prices_include_tax = each(false, true)
+  sorts = each(sorts_of_allowance)
+  var rng = random.new(11), won_by_removals = 0
+  for _ in 0..500 {
+    without = random_menu(edit rng, prices_include_tax, sorts)
+    var salon = copy without
+    for edit removal in salon.removals { removal.price = rng.below(6) * 100 }
+    for edit set in salon.sets {
+      set.free_removals = some_names(edit rng, 3) + some_names(edit rng, 3)
+    }
+
+    wanted = random_order(edit rng)
+    priced = quote(salon, wanted)
+    expect receipt(priced).lines().map(columns) == model(salon, wanted).receipt
+    expect quote(salon, wanted.with_hands_swapped()).total == priced.total
+
+    all_charged = quote(without, wanted)
+    expect priced.minutes == all_charged.minutes
+    won_by_removals += Int(priced.bill.design.set?.name != all_charged.bill.design.set?.name)
+  }
+
+  expect won_by_removals > 50
 }

@@ -125,7 +125,8 @@ pub fn quote(menu: Menu, order: Order) -> Quote {
   }
 
   removals = look_up_care(:removal, menu.removals, order.requests(:removal))
-  (design, offers) = sets.choose(menu.sets, layers, order.first_visit)
+  services = removals.map(item => item.service)
+  (design, offers) = sets.choose(menu.sets, layers, services, order.first_visit)
   prove rules.requests_for(design.layers) == rules.requests_for(layers)
   prove rules.lists_every_layer(design.layers, menu, order)
   prove design.layers.sum(layer => layer.decoration.minutes)

@@ -6,7 +6,7 @@ import ./cover {
   Layer, are_alike, fits, is_covered_in_turn, likeness_ignores_cover, owed, same_decorations,
   same_layers, total_charge,
 }
-import ./menu { SetMenu, Total }
+import ./menu { Service, SetMenu, Total }
 import ./order { NailId }
 
 // One way to bill the layers: under a set, or at individual prices if there's none.
@@ -161,9 +161,19 @@ fn color_count(layers: [Layer]) -> Size {
   Set.of(colors.map(layer => layer.decoration.name)).size
 }
 
-// Returns the cheapest way to bill the layers, and an offer for each set. A set wins a tie with
-// individual prices, and the earlier set wins a tie with a later one.
-pub fn choose(sets: [SetMenu], layers: [Layer], is_first_visit: Bool) -> (Design, List<Offer>) {
+fn saving_on(removals: [Service], set: SetMenu) -> Total {
+  removals.sum(removal => if set.waives(removal) { i128(removal.price) } else { 0 })
+}
+
+// Returns the way to bill the layers that leaves the least to pay for them and the removals, and an
+// offer for each set. A set wins a tie with individual prices, and the earlier set wins a tie with
+// a later one.
+pub fn choose(
+  sets: [SetMenu],
+  layers: [Layer],
+  removals: [Service],
+  is_first_visit: Bool,
+) -> (Design, List<Offer>) {
   proved require every layer in layers { layer.covered_by is none }
   claim same_layers(result.0.layers, layers) and cost(result.0) <= owed(layers)
   claim is_allowed(result.0, sets, is_first_visit) and is_cheapest(result.0, sets, is_first_visit)
@@ -171,6 +181,7 @@ pub fn choose(sets: [SetMenu], layers: [Layer], is_first_visit: Bool) -> (Design
   claim agrees_with(result.1, result.0) and is_in_turn(result.0)
 
   var best = Design { set: none, layers }, offers = List<Offer>()
+  var lowest = best.price()  // The best design's price, less what it saves on removals.
   proof individual_prices_are_fixed(layers)
   for at, set in sets {
     invariant compares(offers, sets[..at], layers, is_first_visit)
@@ -198,7 +209,11 @@ pub fn choose(sets: [SetMenu], layers: [Layer], is_first_visit: Bool) -> (Design
     proof likeness_ignores_cover(design.layers, layers)
     price = design.price()
     offers.push(Offer { set: set.name, outcome: :priced(price) })
-    if price < best.price() or (price == best.price() and best.set is none) { best = design }
+    net = price - saving_on(removals, set)
+    if net < lowest or (net == lowest and best.set is none) {
+      best = design
+      lowest = net
+    }
   }
 
   prove every at in 0..sets.size {

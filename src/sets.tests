@@ -13,7 +13,7 @@ fn two_colors(name: Str, price: Yen) -> SetMenu {
 }
 
 fn chosen(sets: [SetMenu], layers: [Layer]) -> Text {
-  design = choose(sets, layers, false).0
+  design = choose(sets, layers, [], false).0
   "{design.set?.name else "individual"} {design.price()}"
 }
 
@@ -36,9 +36,9 @@ test "sets are compared with what they leave uncovered" {
 test "a set that the customer can't have is passed over, however cheap" {
   sets = [SetMenu { ..two_colors("trial", 1), first_visit_only: true }, two_colors("a", 900)]
   expect chosen(sets, [red, nude]) == "a 900"
-  expect choose(sets, [red, nude], false).1.map(offer => offer.outcome)
+  expect choose(sets, [red, nude], [], false).1.map(offer => offer.outcome)
     == [:ineligible(:first_visit_only), :priced(900)]
-  expect choose(sets, [red, nude], true).0.price() == 1
+  expect choose(sets, [red, nude], [], true).0.price() == 1
 }
 
 test "a limit on colors counts different colors, and no other kind of layer" {
@@ -55,6 +55,6 @@ test "one excluded decoration rules a set out" {
 
 test "each set is shown at its own price, wherever the cheapest comes" {
   sets = [two_colors("a", 950), two_colors("b", 900), two_colors("c", 2000)]
-  expect choose(sets, [red, nude, pearl], false).1.map(offer => (offer.set, offer.outcome))
+  expect choose(sets, [red, nude, pearl], [], false).1.map(offer => (offer.set, offer.outcome))
     == [("a", :priced(1050)), ("b", :priced(1000)), ("c", :priced(2100))]
 }
