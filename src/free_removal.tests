@@ -133,3 +133,18 @@ test "a set can win on its removals alone, however dear they are" {
   expect summary(quote(Menu { ..salon([refill]), removals }, Order { left: bare, right: bare }))
     == "Refill: 4500, 4950 with tax, 20 min"
 }
+
+test "the comparison shows each design's price, and what the set would save on removal" {
+  trial = SetMenu { ..refill, name: "Trial", first_visit_only: true }
+  restart = SetMenu { ..refill, name: "Restart", free_removals: ["acrylic"] }
+  deluxe = SetMenu { ..refill, name: "Deluxe", price: 9000 }
+  priced = quote(salon([plain, refill, trial, restart, deluxe]), all_gel)
+  expect priced.offers.map(offer => offer.removal_saving) == [0, 1500, 0, 0, 1500]
+  expect nailprice.receipt(priced).lines().last_items(5) == [
+    "Plain    ¥4,000",
+    "Refill   ¥4,500                  saves ¥1,500 on removal",
+    "Trial    only for a first visit",
+    "Restart  ¥4,500",
+    "Deluxe   ¥9,000                  saves ¥1,500 on removal",
+  ]
+}

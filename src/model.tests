@@ -226,7 +226,9 @@ fn model(salon: Menu, wanted: Order) -> Expected {
 
     under_set = set.price + best_choice(placed, set).0
     options.push((set, under_set))
-    comparison.push("{set.name} | {yen(under_set)}")
+    saved = removal_charge(salon, nails, none) - removal_charge(salon, nails, set)
+    note = if saved == 0 { "" } else { " | saves {yen(saved)} on removal" }
+    comparison.push("{set.name} | {yen(under_set)}{note}")
   }
 
   options.push((none, design.sum(entry => entry.price)))

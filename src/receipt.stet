@@ -4,7 +4,7 @@ import ./lines { Line, itemize }
 import ./menu { Total }
 import ./order { Finger, Side }
 import ./pricing { Quote }
-import ./sets { Outcome }
+import ./sets { Offer, Outcome }
 
 type Row = List<Text>
 
@@ -20,7 +20,7 @@ pub fn receipt(quote: Quote) -> Text {
 
   var text = unicode.format_table(itemize(quote.bill).map(row) + totals, [:left, :left, :right])
   if not quote.offers.is_empty() {
-    offers: List<Row> = quote.offers.map(offer => [offer.set, describe(offer.outcome)])
+    offers = quote.offers.map(offer_row)
     basis = if quote.prices_include_tax { "with tax" } else { "before tax" }
     text += "\nThis design under each set, {basis}:\n" + unicode.format_table(offers, [])
   }
@@ -45,6 +45,13 @@ fn row(line: Line) -> Row {
 }
 
 fn place(side: Side, finger: Finger) -> Text { "{side.name} {finger.name}" }
+
+// The saving explains why a set may be on the bill when another's price is lower.
+fn offer_row(offer: Offer) -> Row {
+  var cells: Row = [offer.set, describe(offer.outcome)]
+  if offer.removal_saving > 0 { cells.push("saves {yen(offer.removal_saving)} on removal") }
+  cells
+}
 
 fn describe(outcome: Outcome) -> Text {
   match outcome {

@@ -84,7 +84,12 @@ spec fn colors_in(layers: [Layer]) -> SpecSet<Text> {
 pub type Obstacle = first_visit_only | too_many_colors(allowed: Size) | not_with(Text)
 
 // What came of trying a set, so that the artist can explain the choice.
-pub data Offer { set: Text, outcome: Outcome }
+pub data Offer {
+  set: Text,
+  outcome: Outcome,           // Its price is the design's alone.
+  removal_saving: Total = 0,  // What the removals that it would make free cost otherwise.
+}
+
 pub type Outcome = priced(Total) | ineligible(Obstacle)
 
 // The reason that's given is a true one.
@@ -208,8 +213,9 @@ pub fn choose(
     design = Design { set, layers: covered, art_nails }
     proof likeness_ignores_cover(design.layers, layers)
     price = design.price()
-    offers.push(Offer { set: set.name, outcome: :priced(price) })
-    net = price - saving_on(removals, set)
+    removal_saving = saving_on(removals, set)
+    offers.push(Offer { set: set.name, outcome: :priced(price), removal_saving })
+    net = price - removal_saving
     if net < lowest or (net == lowest and best.set is none) {
       best = design
       lowest = net
