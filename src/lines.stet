@@ -95,7 +95,7 @@ fn layer_lines(layers: [Layer]) -> List<Line> {
 }
 
 fn care_lines(work: Work, care: [Care]) -> List<Line> {
-  claim charged(result) == care.sum(item => item.service.price) and shows_care(result, care)
+  claim charged(result) == rules.owed_for(care) and shows_care(result, care)
 
   care.map(item => Line {
     item: :nail(work, Request { side: item.side, finger: item.finger, name: item.service.name }),
@@ -120,7 +120,7 @@ spec fn about(lines: [Line], topic: Topic) -> [Line] {
 }
 
 // These lines are the bill's entries on one topic: each once, on its own finger and at its own
-// price, with nothing to pay for a covered layer.
+// price, with nothing to pay for a covered layer or a free removal.
 spec fn shows(lines: [Line], bill: Bill, topic: Topic) -> Bool {
   opaque
 
@@ -172,8 +172,11 @@ spec fn shows_layers(lines: [Line], layers: [Layer]) -> Bool {
 spec fn shows_care(lines: [Line], care: [Care]) -> Bool {
   lines.size == care.size and every at, item in care {
     is_on(lines[at], item.side, item.finger, item.service.name)
-      and lines[at].charge is some(charge)
-      and charge == item.service.price
+      and if lines[at].charge is some(charge) {
+        not item.is_free and charge == item.service.price
+      } else {
+        item.is_free
+      }
   }
 }
 
@@ -186,9 +189,9 @@ spec fn share(bill: Bill, topic: Topic) -> Int {
     :set => bill.design.set?.price else 0
     :art_nails => 0
     :nail(:layers) => owed(bill.design.layers)
-    :nail(:removal) => bill.removals.sum(item => item.service.price)
-    :nail(:repair) => bill.repairs.sum(item => item.service.price)
-    :nail(:extension) => bill.extensions.sum(item => item.service.price)
+    :nail(:removal) => rules.owed_for(bill.removals)
+    :nail(:repair) => rules.owed_for(bill.repairs)
+    :nail(:extension) => rules.owed_for(bill.extensions)
     :extra_time => bill.extra_time.price
     :artist => bill.artist?.surcharge else 0
   }

@@ -53,7 +53,16 @@ pub data SetMenu {
   free_removals: List<Text> = [],
 }
 
-pub fn SetMenu.waives(self, removal: Service) -> Bool { @free_removals.has(removal.name) }
+pub fn SetMenu.waives(self, removal: Service) -> Bool {
+  claim result == is_free_with(self, removal)
+
+  @free_removals.has(removal.name)
+}
+
+// Claims use this and not `waives`. At individual prices there's no set, and nothing is free.
+pub spec fn is_free_with(chosen: SetMenu?, removal: Service) -> Bool {
+  chosen is some(set) and set.free_removals.has(removal.name)
+}
 
 // A removal, a repair or an extension, for one nail.
 pub data Service { name: Text, price: Yen, minutes: Minutes }

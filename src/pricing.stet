@@ -3,10 +3,13 @@ must only panic explicitly
 
 import ./art
 import ./cover { Layer, owed }
-import ./menu { Artist, Menu, Minutes, Period, Section, Service, SetMenu, Total }
+import ./menu { Artist, Menu, Minutes, Period, Section, Service, SetMenu, Total, is_free_with }
 import ./order { Finger, Order, Request, Side }
 import ./rules
-import ./sets { Design, Offer, agrees_with, compares, cost, is_allowed, is_cheapest, is_in_turn }
+import ./sets {
+  Design, Offer, agrees_with, compares, cost, is_allowed, is_cheapest, is_in_turn, net_cost,
+  shows_savings, waived,
+}
 
 // A removal, a repair or an extension on one nail.
 pub data Care {
@@ -57,6 +60,7 @@ pub OrderError is Shown {
 
 // Fails with a MenuError if the menu contradicts itself, or with an OrderError.
 pub fn quote(menu: Menu, order: Order) -> Quote {
+  spec to_remove = rules.removals_of(menu, order)
   claim never panics
   claim terminates
   claim succeeds == (menu.is_sound() and rules.sells_everything(menu, order))
@@ -65,21 +69,23 @@ pub fn quote(menu: Menu, order: Order) -> Quote {
   }
 
   claim if succeeds { rules.lists_every_extra(result.bill, menu, order) }
+  claim if succeeds { rules.frees_named_removals(result.bill) }
   claim if succeeds { result.subtotal == rules.sum_of(result.bill) }
   claim if succeeds { is_allowed(result.bill.design, menu.sets, order.first_visit) }
   claim if succeeds {
-    is_cheapest(result.bill.design, menu.sets, order.first_visit)
+    is_cheapest(result.bill.design, menu.sets, to_remove, order.first_visit)
   }
 
   claim if succeeds {
     compares(result.offers, menu.sets, result.bill.design.layers, order.first_visit)
   }
 
-  claim if succeeds { agrees_with(result.offers, result.bill.design) }
+  claim if succeeds { shows_savings(result.offers, menu.sets, to_remove) }
+  claim if succeeds { agrees_with(result.offers, result.bill.design, to_remove) }
   claim if succeeds { is_in_turn(result.bill.design) }
 
   claim if succeeds {
-    result.subtotal == cost(result.bill.design) + rules.price_of_extras(menu, order)
+    result.subtotal == net_cost(result.bill.design, to_remove) + rules.price_of_extras(menu, order)
   }
 
   claim if succeeds and not menu.prices_include_tax {
@@ -97,7 +103,8 @@ pub fn quote(menu: Menu, order: Order) -> Quote {
 
   // Whatever the sets say, the salon never pays the customer, and a set never costs extra.
   claim if succeeds {
-    0 <= cost(result.bill.design) <= rules.list_price(menu, order)
+    0 <= cost(result.bill.design) <= result.subtotal
+      and result.subtotal <= rules.list_price(menu, order) + rules.price_of_extras(menu, order)
   }
 
   // The salon never gives away art on more nails than the set sells.
@@ -154,6 +161,14 @@ pub fn quote(menu: Menu, order: Order) -> Quote {
 }
 
 fn mark_free(removals: [Care], chosen: SetMenu?) -> List<Care> {
+  spec services = removals.map(item => item.service)
+  claim result.map(item => item.service) == services
+  claim rules.care_requests(result) == rules.care_requests(removals)
+  claim every item in result { item.is_free == is_free_with(chosen, item.service) }
+  claim rules.owed_for(result)
+    == removals.sum(item => item.service.price) - waived(chosen, services)
+  claim result.sum(item => item.service.minutes) == removals.sum(item => item.service.minutes)
+
   removals.map(item => Care { ..item, is_free: chosen is some(set) and set.waives(item.service) })
 }
 
@@ -165,6 +180,7 @@ fn Bill.subtotal(self) -> Total {
 }
 
 fn care_price(care: [Care]) -> Total {
+  claim result == rules.owed_for(care)
   claim 0 <= result <= 1 << 111
 
   care.sum(item => if item.is_free { 0 } else { i128(item.service.price) })
@@ -221,7 +237,13 @@ fn look_up_care(section: Section, services: [Service], requests: [Request]) -> L
   }
 
   claim if succeeds {
+    result.map(item => item.service) == rules.services_named(services, names)
+      and every item in result { not item.is_free }
+  }
+
+  claim if succeeds {
     result.sum(item => item.service.price) == rules.price_of(services, names)
+      and rules.owed_for(result) == rules.price_of(services, names)
   }
 
   claim if succeeds {

@@ -1,7 +1,7 @@
 // The terms in which `pricing.quote` makes its promises. They're worked out from the menu and the
 // order alone, and none of this is built into the program.
 import ./cover { Layer }
-import ./menu { Menu, Service }
+import ./menu { Menu, Service, is_free_with }
 import ./order { Finger, Order, Request, Side, Work, names_at }
 import ./pricing { Bill, Care }
 import ./sets { cost }
@@ -65,10 +65,30 @@ pub spec fn care_requests(care: [Care]) -> [Request] {
   care.map(item => Request { side: item.side, finger: item.finger, name: item.service.name })
 }
 
+// The removals that are ordered, as the menu describes them.
+pub spec fn removals_of(menu: Menu, order: Order) -> [Service] {
+  services_named(menu.removals, order.wanted(:removal))
+}
+
+pub spec fn services_named(services: [Service], names: [Text]) -> [Service] {
+  names.filter_map(name => services.first_where(service => service.name == name))
+}
+
+// A removal is free just when the bill's set names it. A repair or an extension never is.
+pub spec fn frees_named_removals(bill: Bill) -> Bool {
+  (every item in bill.removals { item.is_free == is_free_with(bill.design.set, item.service) })
+    and every item in bill.repairs + bill.extensions { not item.is_free }
+}
+
+// What's free costs nothing, and anything else costs its price, once.
+pub spec fn owed_for(care: [Care]) -> Int {
+  care.sum(item => if item.is_free { 0 } else { item.service.price })
+}
+
 // What's on a bill, added up.
 pub spec fn sum_of(bill: Bill) -> Int {
   cost(bill.design)
-    + (bill.removals + bill.repairs + bill.extensions).sum(item => item.service.price)
+    + owed_for(bill.removals + bill.repairs + bill.extensions)
     + bill.extra_time.price
     + (bill.artist?.surcharge else 0)
 }
@@ -78,7 +98,7 @@ pub spec fn list_price(menu: Menu, order: Order) -> Int {
   order.wanted(:layers).sum(name => menu.decoration(name)?.price else 0)
 }
 
-// All that's added to the design's price, at the menu's prices.
+// All that's added to the design's price, at the menu's prices, if no removal is free.
 pub spec fn price_of_extras(menu: Menu, order: Order) -> Int {
   price_of(menu.removals, order.wanted(:removal))
     + price_of(menu.repairs, order.wanted(:repair))

@@ -6,7 +6,7 @@ import ./cover {
   Layer, are_alike, fits, is_covered_in_turn, likeness_ignores_cover, owed, same_decorations,
   same_layers, total_charge,
 }
-import ./menu { Service, SetMenu, Total }
+import ./menu { Service, SetMenu, Total, is_free_with }
 import ./order { NailId }
 
 // One way to bill the layers: under a set, or at individual prices if there's none.
@@ -22,6 +22,15 @@ pub spec fn cost(design: Design) -> Int {
   if design.set is some(set) { set.price + owed(design.layers) } else { owed(design.layers) }
 }
 
+pub spec fn waived(set: SetMenu?, removals: [Service]) -> Int {
+  removals.sum(removal => if is_free_with(set, removal) { removal.price } else { 0 })
+}
+
+// The part of the subtotal that depends on how the design is billed.
+pub spec fn net_cost(design: Design, removals: [Service]) -> Int {
+  cost(design) - waived(design.set, removals)
+}
+
 // The salon may bill a customer this way.
 pub spec fn is_allowed(design: Design, sets: [SetMenu], is_first_visit: Bool) -> Bool {
   if design.set is some(set) {
@@ -35,10 +44,15 @@ pub spec fn is_allowed(design: Design, sets: [SetMenu], is_first_visit: Bool) ->
 }
 
 // No allowed way to bill the same design costs less, and a set wins a tie with no set.
-pub spec fn is_cheapest(design: Design, sets: [SetMenu], is_first_visit: Bool) -> Bool {
+pub spec fn is_cheapest(
+  design: Design,
+  sets: [SetMenu],
+  removals: [Service],
+  is_first_visit: Bool,
+) -> Bool {
   every rival: Design {
     if is_bill_for(rival, design.layers) and is_allowed(rival, sets, is_first_visit) {
-      beats(design, rival)
+      beats(design, rival, removals)
     }
   }
 }
@@ -60,11 +74,11 @@ pub spec fn is_in_turn(design: Design) -> Bool {
   }
 }
 
-spec fn beats(design: Design, rival: Design) -> Bool {
+spec fn beats(design: Design, rival: Design, removals: [Service]) -> Bool {
   if design.set is none and rival.set is not none {
-    cost(design) < cost(rival)
+    net_cost(design, removals) < net_cost(rival, removals)
   } else {
-    cost(design) <= cost(rival)
+    net_cost(design, removals) <= net_cost(rival, removals)
   }
 }
 
@@ -134,16 +148,25 @@ pub spec fn compares(
     and every at in 0..sets.size { is_offer_for(offers[at], sets[at], layers, is_first_visit) }
 }
 
-// The comparison agrees with the bill: it shows nothing lower, and the chosen set is the first
-// that's shown at the price that's billed.
-pub spec fn agrees_with(offers: [Offer], design: Design) -> Bool {
+// Each set is shown with what it would save on the removals, which is nothing if it's ruled out.
+pub spec fn shows_savings(offers: [Offer], sets: [SetMenu], removals: [Service]) -> Bool {
+  offers.size == sets.size and every at in 0..sets.size {
+    offers[at].removal_saving
+      == if offers[at].outcome is :priced(_) { waived(sets[at], removals) } else { 0 }
+  }
+}
+
+// With the savings taken off, the comparison agrees with the bill: it shows nothing lower, and the
+// chosen set is the first that's shown at the price that's billed.
+pub spec fn agrees_with(offers: [Offer], design: Design, removals: [Service]) -> Bool {
+  billed = net_cost(design, removals)
   (every offer in offers {
-    if offer.outcome is :priced(price) { cost(design) <= price }
-  }) and offers.first_where(offer => is_priced_at(offer, cost(design)))?.set == design.set?.name
+    if offer.outcome is :priced(price) { billed <= price - offer.removal_saving }
+  }) and offers.first_where(offer => is_priced_at(offer, billed))?.set == design.set?.name
 }
 
 spec fn is_priced_at(offer: Offer, price: Int) -> Bool {
-  offer.outcome is :priced(shown) and shown == price
+  offer.outcome is :priced(shown) and shown - offer.removal_saving == price
 }
 
 pub fn obstacle(set: SetMenu, layers: [Layer], is_first_visit: Bool) -> Obstacle? {
@@ -167,6 +190,9 @@ fn color_count(layers: [Layer]) -> Size {
 }
 
 fn saving_on(removals: [Service], set: SetMenu) -> Total {
+  claim result == waived(set, removals)
+  claim 0 <= result <= 1 << 111
+
   removals.sum(removal => if set.waives(removal) { i128(removal.price) } else { 0 })
 }
 
@@ -180,19 +206,23 @@ pub fn choose(
   is_first_visit: Bool,
 ) -> (Design, List<Offer>) {
   proved require every layer in layers { layer.covered_by is none }
-  claim same_layers(result.0.layers, layers) and cost(result.0) <= owed(layers)
-  claim is_allowed(result.0, sets, is_first_visit) and is_cheapest(result.0, sets, is_first_visit)
+  claim same_layers(result.0.layers, layers) and net_cost(result.0, removals) <= owed(layers)
+  claim is_allowed(result.0, sets, is_first_visit)
+  claim is_cheapest(result.0, sets, removals, is_first_visit)
   claim compares(result.1, sets, result.0.layers, is_first_visit)
-  claim agrees_with(result.1, result.0) and is_in_turn(result.0)
+  claim shows_savings(result.1, sets, removals)
+  claim agrees_with(result.1, result.0, removals) and is_in_turn(result.0)
 
   var best = Design { set: none, layers }, offers = List<Offer>()
   var lowest = best.price()  // The best design's price, less what it saves on removals.
   proof individual_prices_are_fixed(layers)
   for at, set in sets {
     invariant compares(offers, sets[..at], layers, is_first_visit)
+    invariant shows_savings(offers, sets[..at], removals)
+    invariant lowest == net_cost(best, removals)
     invariant every rival: Design {
       if is_bill_for(rival, layers) and is_allowed(rival, sets[..at], is_first_visit) {
-        beats(best, rival)
+        beats(best, rival, removals)
       }
     }
 

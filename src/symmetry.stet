@@ -4,8 +4,12 @@ import ./cover { Layer, drawn, drawn_on, fits, is_within, owed, same_decorations
 import ./menu { Allowance, Menu }
 import ./order { NailId, Order, Side, are_in_order, names_at }
 import ./pricing { quote }
-import ./rules { are_from_menu, lists_every_layer, minutes_of_work, price_of_extras, requests_for }
-import ./sets { Design, cost, eligibility_ignores_fingers, is_allowed, is_bill_for, is_cheapest }
+import ./rules {
+  are_from_menu, lists_every_layer, minutes_of_work, price_of_extras, removals_of, requests_for,
+}
+import ./sets {
+  Design, eligibility_ignores_fingers, is_allowed, is_bill_for, is_cheapest, net_cost, waived,
+}
 
 // Either both ways round are refused, or both have the same price, tax and length.
 pub fn swapping_hands_changes_nothing(menu: Menu, order: Order) -> Bool {
@@ -21,6 +25,8 @@ pub fn swapping_hands_changes_nothing(menu: Menu, order: Order) -> Bool {
 
   proof costs_no_more(first.bill.design, second.bill.design, menu, order, swapped)
   proof costs_no_more(second.bill.design, first.bill.design, menu, swapped, order)
+  prove waived(second.bill.design.set, removals_of(menu, order))
+    == waived(second.bill.design.set, removals_of(menu, swapped))
   prove price_of_extras(menu, order) == price_of_extras(menu, swapped)
   prove minutes_of_work(menu, order) == minutes_of_work(menu, swapped)
   first.total == second.total and first.tax == second.tax and first.minutes == second.minutes
@@ -30,8 +36,9 @@ pub fn swapping_hands_changes_nothing(menu: Menu, order: Order) -> Bool {
 proof fn costs_no_more(a: Design, b: Design, menu: Menu, order: Order, swapped: Order) {
   require swapped.left == order.right, swapped.right == order.left
   require lists_every_layer(a.layers, menu, order), lists_every_layer(b.layers, menu, swapped)
-  require is_cheapest(a, menu.sets, order.first_visit), is_allowed(b, menu.sets, order.first_visit)
-  claim cost(a) <= cost(b)
+  require is_cheapest(a, menu.sets, removals_of(menu, order), order.first_visit)
+  require is_allowed(b, menu.sets, order.first_visit)
+  claim net_cost(a, removals_of(menu, order)) <= net_cost(b, removals_of(menu, swapped))
 
   nails_can_be_mirrored(b.art_nails)
   rival = Design {
@@ -48,6 +55,7 @@ proof fn costs_no_more(a: Design, b: Design, menu: Menu, order: Order, swapped: 
   }
 
   prove owed(rival.layers) == owed(b.layers)
+  prove waived(b.set, removals_of(menu, order)) == waived(b.set, removals_of(menu, swapped))
   prove is_allowed(rival, menu.sets, order.first_visit)
 }
 
