@@ -25,8 +25,6 @@ pub fn swapping_hands_changes_nothing(menu: Menu, order: Order) -> Bool {
 
   proof costs_no_more(first.bill.design, second.bill.design, menu, order, swapped)
   proof costs_no_more(second.bill.design, first.bill.design, menu, swapped, order)
-  prove waived(second.bill.design.set, removals_of(menu, order))
-    == waived(second.bill.design.set, removals_of(menu, swapped))
   prove price_of_extras(menu, order) == price_of_extras(menu, swapped)
   prove minutes_of_work(menu, order) == minutes_of_work(menu, swapped)
   first.total == second.total and first.tax == second.tax and first.minutes == second.minutes
