@@ -51,7 +51,7 @@ menu says otherwise. Only a menu's `decorations` is required.
 | Menu | |
 |-|-|
 | `decorations` | Each has a `name`, a `kind` (`color`, `painting` or `stone`), a `price` and `minutes`, for one layer on one nail. |
-| `sets` | Each has a `name`, a `price` and what it `includes`. It may add the conditions `first_visit_only`, `max_colors` and `not_with`, a list of decorations. Its `art_nails`, from 0 (the default) to 10, is the most nails on both hands together that may be its art nails. |
+| `sets` | Each has a `name`, a `price` and what it `includes`. It may add the conditions `first_visit_only`, `max_colors` and `not_with`, a list of decorations. Its `art_nails`, from 0 (the default) to 10, is the most nails on both hands together that may be its art nails. Its `free_removals`, empty by default, names the `removals` that are free with it. |
 | a set's `includes` | Each allowance covers up to `count` layers that are of one of its `kinds` or among its `decorations`. Allowances may overlap. |
 | an allowance's `per` | What its `count` applies to: `design` is both hands together (the default), `nail` is each of the ten nails, and `art_nail` is each of the set's art nails. |
 | `removals`, `repairs`, `extensions` | Each has a `name`, a `price` and `minutes`, for one nail. |
@@ -93,36 +93,62 @@ caller finds the same list in `quote.bill.design.art_nails`.
 Every choice is tried, so a set with two art nails is priced 56 times, and one with five 638 times.
 An order of 60 layers against 20 sets with five art nails each takes about 0.2 s.
 
+## Sets that come with free removal
+
+This is "a color on every nail, and removal of our own gel is free":
+
+```json
+{"name": "Refill", "price": 4500, "free_removals": ["our gel"], "includes": [
+  {"count": 1, "kinds": ["color"], "per": "nail"}
+]}
+```
+
+Each name has to be among the menu's `removals`, or the menu is refused. Enter the removal on the order
+as usual, so that its time is booked. When the set is on the bill, that removal is free on any number
+of nails. Its row says "in set", and a caller finds `is_free` on each of `quote.bill.removals`.
+
+Free removals count toward which set is cheapest. The comparison shows each set's price for the design
+alone, and beside it anything that the set would save on removal, which is an offer's `removal_saving`.
+With our gel on ten nails, Refill wins here:
+
+    Plain   ¥4,000
+    Refill  ¥4,500  saves ¥1,500 on removal
+
 ## What's proved, and what's tested
 
 Proved of `quote`, for every menu and order:
 
 - It always ends and never panics, so an order gets either a price or a refusal.
 - An order is refused just when it asks for something that isn't on the menu, or the menu repeats a
-  name, or a set names an unknown decoration, has art nails and no `art_nail` allowance, or the reverse.
+  name, or a set names an unknown decoration or removal, has art nails and no `art_nail` allowance, or
+  the reverse.
 - The bill lists each layer, removal, repair and extension once, on its own finger and at the menu's
   price. Each layer is either covered or charged.
+- A removal is free just when the set on the bill names it. A repair or an extension never is.
 - The customer is eligible for the set, and the set covers no more than it includes: only an
   allowance's own kinds and decorations, up to its count on both hands, on each nail or on each art
   nail. Its `art_nail` allowances cover nothing on other nails, and are never used on more nails than
   it sells.
 - No other eligible set, choice of art nails or use of allowances is cheaper, and nor is individual
-  pricing. A set wins a tie with individual prices, and the earlier set wins a tie with a later one.
+  pricing, once free removals are counted. A set wins a tie with individual prices, and the earlier set
+  wins a tie with a later one.
 - Of equally cheap choices of art nails, the bill has the fewest, and then the earliest. They're listed
   once each and in order, and there are none at individual prices.
 - With those art nails, a charged layer could only have been covered by leaving out a dearer one, or an
   earlier one of the same price.
-- The comparison has each set once, at its own lowest price or with a true reason against it.
-- The subtotal is that design, the nails' care, extra time and the surcharge. No amount can overflow.
+- The comparison has each set once, at its own lowest price or with a true reason against it. A set
+  that has a price also has what it would save on the order's removals.
+- The subtotal is that design, the nails' care that isn't free, extra time and the surcharge. It's never
+  less than the design's price, or more than it would be with no set. No amount can overflow.
 - If prices include tax, the total is the subtotal, and the tax is total × rate ÷ (100 + rate). If they
   don't, the total is the subtotal plus tax at the menu's rate. Either way, a fraction of a yen is
   dropped once, and the tax is never negative or more than the rate on what the salon keeps.
-- The appointment is the fewest whole slots that hold all the work.
+- The appointment is the fewest whole slots that hold all the work, free removals included.
 - Swapping the hands changes neither the total, the tax, the length, nor whether the order is refused.
 
 Proved of the receipt's lines (src/lines.stet): the set, each art nail, layer, removal, repair and
 extension, the extra time and the artist have one line each, with the bill's finger, name and price. An
-art nail or a covered layer has no charge, and the lines add up to the subtotal.
+art nail, a covered layer or a free removal has no charge, and the lines add up to the subtotal.
 
 For each choice of art nails, a search proposes how to use a set's allowances, and a check
 (src/certificate.stet) confirms on every call that the proposal is valid and that none is cheaper. The
