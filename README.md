@@ -118,51 +118,58 @@ With our gel on ten nails, Refill wins here:
 
 Proved of `quote`, for every menu and order:
 
-- It always ends and never panics, so an order gets either a price or a refusal.
-- An order is refused just when it asks for something that isn't on the menu, or the menu repeats a
-  name, or a set names an unknown decoration or removal, has art nails and no `art_nail` allowance, or
-  the reverse.
+- It always ends and never panics, so an order gets either a price or a refusal. No amount overflows.
+- An order is refused just when it asks for something that isn't on the menu, or the menu has one of
+  these mistakes:
+  - One of its lists has the same name twice. Two lists, such as removals and extensions, may share one.
+  - A set names a decoration or a removal that isn't on the menu.
+  - A set has art nails but no `art_nail` allowance, or such an allowance but no art nails.
 - The bill lists each layer, removal, repair and extension once, on its own finger and at the menu's
   price. Each layer is either covered or charged.
 - A removal is free just when the set on the bill names it. A repair or an extension never is.
-- The customer is eligible for the set, and the set covers no more than it includes: only an
-  allowance's own kinds and decorations, up to its count on both hands, on each nail or on each art
-  nail. Its `art_nail` allowances cover nothing on other nails, and are never used on more nails than
-  it sells.
-- No other eligible set, choice of art nails or use of allowances is cheaper, and nor is individual
-  pricing, once free removals are counted. A set wins a tie with individual prices, and the earlier set
-  wins a tie with a later one.
+- The customer is eligible for the set on the bill.
+- The set covers no more than it includes. Each allowance covers only its own kinds and decorations, up
+  to its count. An `art_nail` allowance is used only on the art nails, and there are never more of those
+  than the set sells.
+- The bill is the cheapest, counting free removals. No other eligible set, choice of art nails or use of
+  allowances costs less, and nor do individual prices. A set wins a tie with individual prices, and the
+  earlier set wins a tie with a later one.
 - Of equally cheap choices of art nails, the bill has the fewest, and then the earliest. They're listed
   once each and in order, and there are none at individual prices.
-- With those art nails, a charged layer could only have been covered by leaving out a dearer one, or an
-  earlier one of the same price.
-- The comparison has each set once, at its own lowest price or with a true reason against it. A set
-  that has a price also has what it would save on the order's removals.
-- The subtotal is that design, the nails' care that isn't free, extra time and the surcharge. It's never
-  less than the design's price, or more than it would be with no set. No amount can overflow.
+- With those art nails, the dearest layers are covered first, and the earliest of equally priced ones.
+- The comparison has each set once. It gives either a true reason that rules the set out, or the set's
+  lowest price for the design and what it would save on the order's removals.
+- The subtotal is the sum of the set's price, the layers and removals that are charged, the repairs, the
+  extensions, the extra time and the surcharge. It's never more than it would be with no set.
 - If prices include tax, the total is the subtotal, and the tax is total × rate ÷ (100 + rate). If they
-  don't, the total is the subtotal plus tax at the menu's rate. Either way, a fraction of a yen is
-  dropped once, and the tax is never negative or more than the rate on what the salon keeps.
+  don't, the tax is subtotal × rate ÷ 100, and is added on. Either way, a fraction of a yen is dropped
+  once, and the tax is never negative.
 - The appointment is the fewest whole slots that hold all the work, free removals included.
-- Swapping the hands changes neither the total, the tax, the length, nor whether the order is refused.
+- Swapping the hands doesn't change the total, the tax, the appointment's length, or whether the order
+  is refused.
 
-Proved of the receipt's lines (src/lines.stet): the set, each art nail, layer, removal, repair and
-extension, the extra time and the artist have one line each, with the bill's finger, name and price. An
-art nail, a covered layer or a free removal has no charge, and the lines add up to the subtotal.
+Proved of the receipt's lines (src/lines.stet), before they're written out as text:
 
-For each choice of art nails, a search proposes how to use a set's allowances, and a check
-(src/certificate.stet) confirms on every call that the proposal is valid and that none is cheaper. The
-check is proved right, and the search is proved to pass it. The proofs rely on what Stet's standard
-library says of itself, and on memory not running out. They don't say how long a call takes.
+- The set, each art nail, layer, removal, repair and extension, the extra time and the artist have one
+  line each, with the bill's finger, name and price.
+- An art nail, a covered layer or a free removal has no charge.
+- The lines add up to the subtotal, unless a caller has changed the quote. `receipt` doesn't add it up
+  again.
+
+A search decides which layers a set covers, and a check (src/certificate.stet) confirms on every call
+that its answer is valid and the cheapest. The check is proved right, and the search is proved to pass
+it. The proofs rely on what Stet's standard library says of itself, and on memory not running out. They
+don't say how long a call takes.
 
 Only tested:
 
-- Writing the lines, the totals and the comparison out as text (src/receipt.stet), and that the art
-  nails come straight after the set. Whole receipts are compared with those of a model that tries every
-  possibility.
+- The receipt's text (src/receipt.stet): its wording, the totals and the comparison as they're printed,
+  and which kind of row comes after which. Whole receipts are compared with those of a model that tries
+  every possibility.
 - That a menu gives the same bill, comparison and length with `prices_include_tax` true as with it
   false. The rules above are proved for both.
-- Reading JSON, the command's messages and its exit codes.
+- Reading JSON, the command's messages and its exit codes. The command refuses a misspelled field. If
+  you read the JSON yourself, use `json.decode_strict`, since `json.decode` skips one.
 - Adding the library to another project, and calling it from there.
 - Which mistake a refusal names, and which reason is shown when several rule a set out.
-- Speed, on a design of 200,000 layers, and on 60 layers against 20 sets with five art nails each.
+- Speed, against 20 sets: 200,000 layers if they have no art nails, and 60 layers if each has five.
