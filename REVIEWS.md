@@ -35,5 +35,5 @@ These are as README.md or NOTES.md describes them, but could hurt a user.
    a ¥400 removal, its row says "in set", the rows add up to ¥6,100, and the subtotal is still ¥6,500.
 5. **Only the command is sure to refuse a misspelled field.** A caller that reads a `Menu` with
    `json.decode`, and not `json.decode_strict`, has `free_removal` (with no s) skipped, and the removals
-   are charged: ¥7,975 in place of ¥7,150. NOTES.md says that an unknown field is refused, and nothing
-   tells a caller which function to use.
+   are charged: ¥7,975 in place of ¥7,150. NOTES.md says that an unknown field is refused. README.md
+   now tells a caller which function to use, but the library doesn't enforce it.
