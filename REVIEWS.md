@@ -37,3 +37,43 @@ These are as README.md or NOTES.md describes them, but could hurt a user.
    `json.decode`, and not `json.decode_strict`, has `free_removal` (with no s) skipped, and the removals
    are charged: ¥7,975 in place of ¥7,150. NOTES.md says that an unknown field is refused. README.md
    now tells a caller which function to use, but the library doesn't enforce it.
+
+## 2027-01-08, a second look at the same code (2247227)
+
+No bug was found. This review went where the one above didn't.
+
+### What was tried
+- 1,000 random menus and orders of up to 123 layers, changing one thing at a time. Shuffling the nails,
+  layers, sets or allowances, or splitting an allowance in two, never changed the price. A bigger
+  allowance or a first visit never cost more, and another layer never cost less. The price was always the
+  lowest that the sets gave one by one. Orders built to fill a set exactly cost just the set's price.
+- The builds from before free removals, art nails and included tax, on 500 menus each that don't use the
+  later fields. Every receipt was the same to the byte, and took as long.
+- About 50 more odd inputs: the files swapped, two orders in one file, a field repeated in an escaped
+  spelling, `550.0` and `"550"`, counts past 2^32, and names that are empty or hold terminal codes. Each
+  was priced or refused with a reason. An order that arrives in two pieces gets the same receipt.
+- From another project, 100,000 quotes in one process gave the same receipt, in under 1 MB. Editing the
+  menu afterwards leaves an earlier quote alone, and `stet prove deps` passes there.
+- Speed on large menus. With 60 layers, 100 sets with ten art nails take 1.6 s, and 2,000 sets with two
+  take 1.2 s. With 20 sets, 2,000 decorations take 0.3 s. At 20,000, with 6,000 named in each allowance,
+  it's 16 s, but no real menu is near that size. Nails paved with 100 stones each take 0.2 s against 20
+  sets with two art nails, and up to 4.6 s if they have ten.
+
+### For the owner to decide
+The five above still stand. These too are as README.md or NOTES.md describes them, but could hurt a user.
+They use the decorations and removals of sample/menu.json, and the totals have 10% tax.
+
+6. **An allowance with both `kinds` and `decorations` covers either, not just what's in both.** A salon
+   that means "two paintings, French only" may write `{"count": 2, "kinds": ["painting"], "decorations":
+   ["french"]}`. That gives away any painting. In a ¥4,500 set that also has ten colors, ten nude nails
+   and two ¥900 flowers total ¥4,950 in place of ¥6,930. Nothing warns that `decorations` has no effect.
+7. **Leaving out `per` can lose a customer a set.** "A color on every nail" written as `{"count": 1,
+   "kinds": ["color"]}` covers one layer on both hands together. Ten nude nails then total ¥6,050 at
+   individual prices, in place of ¥4,950 in the ¥4,500 set. The only hint is its ¥9,450 in the comparison.
+8. **A color that's paid for still counts toward `max_colors`.** Ten nude nails in a ¥4,500 one-color set
+   total ¥4,950. A ¥600 layer of 桜 over one of them rules the set out, and the total is ¥6,710. A salon
+   that would charge for the accent on top of the set expects ¥5,610.
+9. **A removal package that's entered as a set can't be had with another set.** Off is ¥1,000, includes
+   nothing, and makes other salon's gel (¥300) free. Plain is ¥4,500 for ten colors. Ten nude nails with
+   that gel on each are billed as Off and ten colors, for ¥7,150. Both together would be ¥6,050, but an
+   order gets one set at most, and the menu has no other way to give one price for all ten removals.
