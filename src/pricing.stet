@@ -116,6 +116,12 @@ pub fn quote(menu: Menu, order: Order) -> Quote {
     }
   }
 
+  // An allowance that names one painting never gives away another that it doesn't name, and the
+  // same goes for colors and stones.
+  claim if succeeds and result.bill.design.set is some(set) {
+    rules.keeps_to_names(result.bill.design.layers, set.includes, menu)
+  }
+
   // Either way, the tax is never negative, nor more than the rate on what the salon keeps.
   claim if succeeds {
     0 <= 100 * result.tax <= menu.tax_percent * (result.total - result.tax)

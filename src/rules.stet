@@ -1,7 +1,7 @@
 // The terms in which `pricing.quote` makes its promises. They're worked out from the menu and the
 // order alone, and none of this is built into the program.
 import ./cover { Layer }
-import ./menu { Menu, Service, is_free_with }
+import ./menu { Allowance, Kind, Menu, Service, is_free_with }
 import ./order { Finger, Order, Request, Side, Work, names_at }
 import ./pricing { Bill, Care }
 import ./sets { cost }
@@ -42,6 +42,20 @@ pub spec fn requests_for(layers: [Layer]) -> [Request] {
     finger: layer.finger,
     name: layer.decoration.name,
   })
+}
+
+// A covered layer's allowance either names it, or names nothing of its kind.
+pub spec fn keeps_to_names(layers: [Layer], allowances: [Allowance], menu: Menu) -> Bool {
+  every layer in layers {
+    if layer.covered_by is some(at) and allowances.get(at) is some(allowance) {
+      allowance.decorations.has(layer.decoration.name)
+        or not names_one_of(allowance, layer.decoration.kind, menu)
+    }
+  }
+}
+
+spec fn names_one_of(allowance: Allowance, kind: Kind, menu: Menu) -> Bool {
+  any entry in menu.decorations { entry.kind == kind and allowance.decorations.has(entry.name) }
 }
 
 // The bill has all that was asked for besides the design, as the menu describes it, and no more.
