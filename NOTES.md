@@ -32,6 +32,8 @@
 10. Every removal that's ordered is on the receipt once. It's free just when the set on the bill names
     it, and is otherwise charged at its menu price.
 11. A free removal takes as long as one that's paid for.
+12. No order is priced from a menu in which an allowance names a decoration that its own kinds already
+    cover.
 
 ## Other rules
 - A menu's prices are before tax, unless its `prices_include_tax` is true. Then all of them include
@@ -44,6 +46,8 @@
   so a second coat that it doesn't charge for isn't entered.
 - A menu is refused if a set has an `art_nail` allowance and no art nails, or art nails and no such
   allowance, even if the customer isn't eligible for that set.
+- A refusal under rule 12 names the set, the decoration and its kind, for the first such decoration in
+  the order written. Any other mistake in the menu is reported ahead of it, even one in a later set.
 - Both an extension for a nail and extra time for the visit are offered.
 - The artist's surcharge is a flat fee.
 - Only Stet calls the library. Other languages use the command.

@@ -97,6 +97,7 @@ pub type MenuError =
   | no_art_nails(set: Text)
   | no_art_allowance(set: Text)
   | unknown_removal(set: Text, removal: Text)
+  | covered_by_kind(set: Text, decoration: Text, kind: Kind)
 
 pub MenuError is Shown {
   fn text(self) -> Text {
@@ -108,6 +109,8 @@ pub MenuError is Shown {
       :no_art_allowance(set) => "the set \"{set}\" has art_nails, but no allowance per art_nail"
       :unknown_removal(set, removal) =>
         "the set \"{set}\" names \"{removal}\", which isn't among the menu's removals"
+      :covered_by_kind(set, name, kind) =>
+        "the set \"{set}\" names \"{name}\" in an allowance that already covers any {kind.name}"
     }
   }
 }
@@ -116,8 +119,13 @@ pub MenuError is Shown {
 pub fn Menu.mistake(self) -> MenuError? {
   claim (result is none) == @is_sound()
 
-  repeated(:decoration, @decorations.map(entry => entry.name))
-    else repeated(:set, @sets.map(entry => entry.name))
+  // The map's size shows whether a name is repeated, which saves a second pass on every quote.
+  kind_of = Map.of(@decorations, entry => (entry.name, entry.kind))
+  if kind_of.size < @decorations.size {
+    return repeated(:decoration, @decorations.map(entry => entry.name))
+  }
+
+  repeated(:set, @sets.map(entry => entry.name))
     else repeated(:removal, @removals.map(entry => entry.name))
     else repeated(:repair, @repairs.map(entry => entry.name))
     else repeated(:extension, @extensions.map(entry => entry.name))
@@ -125,6 +133,7 @@ pub fn Menu.mistake(self) -> MenuError? {
     else @unknown_in_set()
     else @unmatched_art()
     else @unknown_removal()
+    else @covered_by_kind(kind_of)
 }
 
 pub spec fn Menu.is_sound(self) -> Bool {
@@ -136,7 +145,8 @@ pub spec fn Menu.is_sound(self) -> Bool {
     and @artists.all_distinct(entry => entry.name)
     and (every set in @sets { @sells_all_of(set) })
     and (every set in @sets { set.has_matching_art() })
-    and every set in @sets { @offers_removals_of(set) }
+    and (every set in @sets { @offers_removals_of(set) })
+    and every set in @sets { @keeps_names_and_kinds_apart(set) }
 }
 
 // It has art nails just if it has an allowance for them.
@@ -157,6 +167,15 @@ spec fn Menu.sells_all_of(self, set: SetMenu) -> Bool {
 spec fn Menu.offers_removals_of(self, set: SetMenu) -> Bool {
   every name in set.free_removals {
     any entry in @removals { entry.name == name }
+  }
+}
+
+// No allowance names a decoration of one of its own kinds.
+spec fn Menu.keeps_names_and_kinds_apart(self, set: SetMenu) -> Bool {
+  every allowance in set.includes {
+    every entry in @decorations {
+      not (allowance.decorations.has(entry.name) and allowance.kinds.has(entry.kind))
+    }
   }
 }
 
@@ -190,6 +209,25 @@ fn Menu.unknown_removal(self) -> MenuError? {
   for set in @sets {
     for name in set.free_removals {
       if not @removals.any(entry => entry.name == name) { return :unknown_removal(set.name, name) }
+    }
+  }
+
+  none
+}
+
+// An allowance that lists both paintings and french could mean any painting, or French only.
+fn Menu.covered_by_kind(self, kind_of: Map<Text, Kind>) -> MenuError? {
+  proved require every entry in @decorations { kind_of.get(entry.name) == some(entry.kind) }
+  proved require every set in @sets { @sells_all_of(set) }
+  claim (result is none) == every set in @sets { @keeps_names_and_kinds_apart(set) }
+
+  for set in @sets {
+    for allowance in set.includes {
+      for name in allowance.decorations {
+        if kind_of.get(name) is some(kind) and allowance.kinds.has(kind) {
+          return :covered_by_kind(set.name, name, kind)
+        }
+      }
     }
   }
 

@@ -44,7 +44,8 @@ fn random_set(edit rng: Rng, name: Str, sorts: [Per]) -> SetMenu {
   }
 }
 
-fn random_menu(edit rng: Rng, prices_include_tax: Bool, sorts: [Per]) -> Menu {
+// Its allowances may name decorations of their own kinds.
+fn random_draft(edit rng: Rng, prices_include_tax: Bool, sorts: [Per]) -> Menu {
   Menu {
     decorations: names.map(name => Decoration {
       name,
@@ -63,6 +64,19 @@ fn random_menu(edit rng: Rng, prices_include_tax: Bool, sorts: [Per]) -> Menu {
     base_minutes: rng.below(30),
     slot_minutes: 1 + rng.below(30),
   }
+}
+
+fn random_menu(edit rng: Rng, prices_include_tax: Bool, sorts: [Per]) -> Menu {
+  var salon = random_draft(edit rng, prices_include_tax, sorts)
+  for edit set in salon.sets {
+    for edit allowance in set.includes {
+      allowance.decorations = allowance.decorations.filter(
+        name => not allowance.kinds.has(salon.decorations[position(name)].kind)
+      )
+    }
+  }
+
+  salon
 }
 
 fn random_order(edit rng: Rng) -> Order {
@@ -390,4 +404,35 @@ test "sets with free removals match the model, with the hands either way round" 
   }
 
   expect won_by_removals > 50
+}
+
+// Each decoration that's named beside its own kind, in the order written.
+fn needless_names(salon: Menu) -> List<(Text, Text, Kind)> {
+  var found = List<(Text, Text, Kind)>()
+  for set in salon.sets {
+    for allowance in set.includes {
+      for name in allowance.decorations {
+        kind = salon.decorations[position(name)].kind
+        if allowance.kinds.has(kind) { found.push((set.name, name, kind)) }
+      }
+    }
+  }
+
+  found
+}
+
+test "a menu is refused for the first name that's beside its own kind, or else is priced" {
+  var rng = random.new(12), refused = 0
+  for _ in 0..1000 {
+    salon = random_draft(edit rng, false, Per.all)
+    wanted = random_order(edit rng)
+    if needless_names(salon).first() is some((set, name, kind)) {
+      expect quote(salon, wanted) fails :covered_by_kind(set, name, kind)
+      refused += 1
+    } else {
+      expect quote(salon, wanted).total == model(salon, wanted).total
+    }
+  }
+
+  expect 100 < refused < 900
 }

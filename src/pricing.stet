@@ -120,6 +120,10 @@ pub fn quote(menu: Menu, order: Order) -> Quote {
   // same goes for colors and stones.
   claim if succeeds and result.bill.design.set is some(set) {
     rules.keeps_to_names(result.bill.design.layers, set.includes, menu)
+  } by {
+    if result.bill.design.set is some(chosen) {
+      rules.sound_menu_keeps_to_names(result.bill.design, chosen, menu)
+    }
   }
 
   // Either way, the tax is never negative, nor more than the rate on what the salon keeps.

@@ -1,10 +1,10 @@
 // The terms in which `pricing.quote` makes its promises. They're worked out from the menu and the
 // order alone, and none of this is built into the program.
-import ./cover { Layer }
-import ./menu { Allowance, Kind, Menu, Service, is_free_with }
+import ./cover { Layer, fits }
+import ./menu { Allowance, Kind, Menu, Service, SetMenu, is_free_with }
 import ./order { Finger, Order, Request, Side, Work, names_at }
 import ./pricing { Bill, Care }
-import ./sets { cost }
+import ./sets { Design, cost }
 
 pub spec fn sells_everything(menu: Menu, order: Order) -> Bool {
   (every name in order.wanted(:layers) { menu.sells(name) })
@@ -56,6 +56,12 @@ pub spec fn keeps_to_names(layers: [Layer], allowances: [Allowance], menu: Menu)
 
 spec fn names_one_of(allowance: Allowance, kind: Kind, menu: Menu) -> Bool {
   any entry in menu.decorations { entry.kind == kind and allowance.decorations.has(entry.name) }
+}
+
+pub proof fn sound_menu_keeps_to_names(design: Design, set: SetMenu, menu: Menu) {
+  require menu.is_sound(), menu.sets.has(set)
+  require are_from_menu(design.layers, menu), fits(design.layers, set.includes, design.art_nails)
+  claim keeps_to_names(design.layers, set.includes, menu)
 }
 
 // The bill has all that was asked for besides the design, as the menu describes it, and no more.

@@ -354,3 +354,11 @@ test "each free removal keeps its row, and is in the set" with scenarios {
     expect rows[11..15] == ["Subtotal ¥4,500", "Tax ¥450", "Total ¥4,950", "Appointment 50 min"]
   })
 }
+
+test "a decoration that's named beside its own kind is refused, with no receipt" with scenarios {
+  salon = sample_menu.replace(`["french"]`, `["french"], "kinds": ["painting"]`)
+  message = `the set "Office" names "french" in an allowance that already covers any painting`
+  scenarios.run(main, autostart: false, files: [("menu", salon.bytes)], () => {
+    expect run_command("menu -", input: sample_order) == refusal(1, message)
+  })
+}
