@@ -95,6 +95,9 @@ fn Search.find_room(self, layer: Size, edit trail: Trail) -> Size? {
   claim if result is some(roomy) { @has_room_in(trail, roomy) } else { @is_dead_end(trail, layer) }
 
   if @try_moving(layer, edit trail, layer) is some(roomy) { return roomy }
+
+  // The layer has been tried, and so has each member of the quotas before `turn`. So if the queue
+  // runs out, it's a dead end.
   var turn: Size = 0
   while turn < trail.queue.size {
     invariant @is_trail(trail, layer) and @are_full(trail) and turn <= trail.queue.size

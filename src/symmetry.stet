@@ -109,17 +109,7 @@ proof fn mirror_fits(
 
   prove every at in 0..allowances.size {
     is_within(mirror_layers(layers), at, allowances[at], mirrored)
-  } by {
-    prove every nail: NailId {
-      drawn_on(mirror_layers(layers), at, nail) == drawn_on(layers, at, mirror_nail(nail))
-    } by {
-      mirror_draws_as_much(layers, at, nail)
-    }
   }
-}
-
-proof fn mirror_draws_as_much(layers: [Layer], at: Int, nail: NailId) {
-  claim drawn_on(mirror_layers(layers), at, nail) == drawn_on(layers, at, mirror_nail(nail))
 }
 
 proof fn mirror_has_the_same_layers(

@@ -170,27 +170,10 @@ proof fn rival_can_be_seated(
   require seats == rival.map(layer => chart.seat_of(layer, room))
   claim chart.matches(rival, seats, room) and quotas.fits(seats, room)
 
-  prove every at in 0..rival.size { chart.is_seat_of(seats[at], rival[at], room) } by {
-    layer_can_be_seated(chart, rival, room, art_nails, at)
-  }
+  prove every at in 0..rival.size { chart.is_seat_of(seats[at], rival[at], room) }
 
   // A quota holds just what the rival draws from its allowance on its nail.
-  prove every home in 0..room.size { quotas.drawn(seats, home) <= room[home].count } by {
-    same_is_drawn(chart, rival, seats, room, art_nails, home)
-  }
-}
-
-proof fn layer_can_be_seated(
-  chart: Chart,
-  rival: [Layer],
-  room: [Quota],
-  art_nails: [NailId],
-  at: Int,
-) {
-  require chart.are_quotas(room, art_nails, chart.allowances.size), room.size <= 1 << 48
-  require 0 <= at < rival.size, chart.decorations.has(rival[at].decoration)
-  require fits(rival, chart.allowances, art_nails)
-  claim chart.is_seat_of(chart.seat_of(rival[at], room), rival[at], room)
+  prove every home in 0..room.size { quotas.drawn(seats, home) <= room[home].count }
 }
 
 proof fn cover_is_cheapest(
