@@ -1,13 +1,7 @@
 # Notes
 
 ## Open questions about the spec
-- Should free removals count toward which set is cheapest? The ticket that added them doesn't say.
-  They do, since rule 3 would break otherwise: eight ¥550 nails with ¥150 of gel on each would cost ¥5,600
-  at individual prices, when a ¥4,500 set covers it all. So a set can win on removals alone, even for
-  an order with no layers.
-- How should the comparison show them? The ticket doesn't say that either. A set's price there is still
-  the design's alone, so the lowest one may not be the set on the bill. To explain that, a set that
-  would save anything on removals has a third column, such as "saves ¥1,500 on removal".
+None.
 
 ## Rules that must always hold
 1. Every layer on every nail is either covered by the set or charged once, at its menu price.
@@ -17,7 +11,7 @@
 3. The customer gets the cheapest eligible set, with its included decorations used where they save
    most, or individual prices if those are lower. No other choice of art nails would cost less. That's
    so whether or not prices include tax. The cheapest is the one that leaves the least to pay on the
-   whole bill, so the removals that a set makes free count in its favor.
+   whole bill, so the removals that a set makes free count in its favor, even for an order with no layers.
 4. Swapping the left and right hands never changes the total or the tax by a yen.
 5. The subtotal is the design, removal, repairs, extensions, extra time and surcharge, each counted
    once. Tax is worked out once, on the whole bill, and a fraction of a yen is dropped.
@@ -63,6 +57,8 @@
 - A set never covers repairs or extensions, even one that has a free removal's name.
 - A free removal is free on any number of nails, with or without layers. It uses no allowance, and
   doesn't make its nail an art nail.
+- A set's price in the comparison is the design's alone, so the lowest one may not be the set on the
+  bill. Anything that a set would save on removals is beside that price, as "saves ¥1,500 on removal".
 - A menu is refused if a set's `free_removals` has a name that isn't among its removals, even if the
   customer isn't eligible for that set. A name that's listed twice counts once.
 - `max_colors` counts the different decorations of kind `color` on both hands, covered or not.
@@ -70,7 +66,8 @@
 - Layers may be stacked in any order, and repeated.
 - Names have to match exactly, in case, in character width and in encoding. Two that look alike but
   are encoded differently are different names.
-- An unknown or repeated field in the JSON is refused, and so is an allowance that lists no kinds or
-  decorations.
+- The command refuses an unknown or repeated field in the JSON. A caller that reads JSON itself chooses
+  how strictly.
+- An allowance that lists no kinds or decorations is refused.
 - If several things rule a set out, the reason shown is the first visit, or else the limit on colors,
   or else the design's first excluded layer.

@@ -52,7 +52,7 @@ menu says otherwise. Only a menu's `decorations` is required.
 |-|-|
 | `decorations` | Each has a `name`, a `kind` (`color`, `painting` or `stone`), a `price` and `minutes`, for one layer on one nail. |
 | `sets` | Each has a `name`, a `price` and what it `includes`. It may add the conditions `first_visit_only`, `max_colors` and `not_with`, a list of decorations. Its `art_nails`, from 0 (the default) to 10, is the most nails on both hands together that may be its art nails. Its `free_removals`, empty by default, names the `removals` that are free with it. |
-| a set's `includes` | Each allowance covers up to `count` layers that are of one of its `kinds` or among its `decorations`. Allowances may overlap. |
+| a set's `includes` | Each allowance covers up to `count` layers that are of one of its `kinds` or among its `decorations`. It can't name a decoration of one of its own `kinds`. Separate allowances may overlap. |
 | an allowance's `per` | What its `count` applies to: `design` is both hands together (the default), `nail` is each of the ten nails, and `art_nail` is each of the set's art nails. |
 | `removals`, `repairs`, `extensions` | Each has a `name`, a `price` and `minutes`, for one nail. |
 | `artists` | Each has a `name` and a `surcharge`. |
@@ -69,6 +69,28 @@ menu says otherwise. Only a menu's `decorations` is required.
 
 Names have to match exactly. Two that look alike but are encoded differently, such as ゴ as one
 character and as コ with a mark, are different names.
+
+Three limits to know when you enter a set:
+
+- "A color on every nail" needs `"per": "nail"`. Without it, a `count` of 1 covers one layer in all.
+- `max_colors` counts a color even when it's paid for, so one accent can rule a set out.
+- An order gets one set at most, so a removal package that's entered as a set can't be had with another
+  set.
+
+## Sets that include only certain decorations
+
+For "ten colors and two paintings, French only", name the decoration and leave out its kind:
+
+```json
+{"name": "Office", "price": 4500, "includes": [
+  {"count": 10, "kinds": ["color"]},
+  {"count": 2, "decorations": ["french"]}
+]}
+```
+
+An allowance with both `kinds` and `decorations` covers either, so `"kinds": ["stone"]` beside french
+would cover any stone too. With `"kinds": ["painting"]` beside french, the menu is refused, since that
+could mean any painting or French only.
 
 ## Sets that are sold by the nail
 
@@ -124,6 +146,7 @@ Proved of `quote`, for every menu and order:
   - One of its lists has the same name twice. Two lists, such as removals and extensions, may share one.
   - A set names a decoration or a removal that isn't on the menu.
   - A set has art nails but no `art_nail` allowance, or such an allowance but no art nails.
+  - An allowance names a decoration whose kind is among that same allowance's `kinds`.
 - The bill lists each layer, removal, repair and extension once, on its own finger and at the menu's
   price. Each layer is either covered or charged.
 - A removal is free just when the set on the bill names it. A repair or an extension never is.
@@ -131,6 +154,7 @@ Proved of `quote`, for every menu and order:
 - The set covers no more than it includes. Each allowance covers only its own kinds and decorations, up
   to its count. An `art_nail` allowance is used only on the art nails, and there are never more of those
   than the set sells.
+- An allowance that names some decorations of a kind never covers any other of that kind.
 - The bill is the cheapest, counting free removals. No other eligible set, choice of art nails or use of
   allowances costs less, and nor do individual prices. A set wins a tie with individual prices, and the
   earlier set wins a tie with a later one.

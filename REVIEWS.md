@@ -77,3 +77,7 @@ They use the decorations and removals of sample/menu.json, and the totals have 1
    nothing, and makes other salon's gel (¥300) free. Plain is ¥4,500 for ten colors. Ten nude nails with
    that gel on each are billed as Off and ten colors, for ¥7,150. Both together would be ¥6,050, but an
    order gets one set at most, and the menu has no other way to give one price for all ten removals.
+
+## What the owner has decided since
+The menu in 6 is now refused. 1 and 5 stay as they are, and are rules in NOTES.md. 7, 8 and 9 stay too,
+and README.md gives them as limits.
