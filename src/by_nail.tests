@@ -1,20 +1,8 @@
 // Sets that are sold by the nail, as a caller of the library sees them.
-import nailprice { Allowance, Decoration, Hand, Menu, Nail, Order, Quote, SetMenu, quote }
-
-fn salon(sets: List<SetMenu>) -> Menu {
-  Menu {
-    decorations: [
-      Decoration { name: "nude", kind: :color, price: 550, minutes: 3 },
-      Decoration { name: "french", kind: :painting, price: 400, minutes: 4 },
-      Decoration { name: "flower", kind: :painting, price: 900, minutes: 12 },
-      Decoration { name: "pearl", kind: :stone, price: 150, minutes: 1 },
-    ],
-    sets,
-  }
+import nailprice { Allowance, Hand, Menu, Nail, Order, Quote, SetMenu, quote }
+import ./helpers {
+  a_color_each, charged, nude_hand, nude_with, nude_with_ring, plain, salon, summary,
 }
-
-const a_color_each = Allowance { count: 1, kinds: [:color], per: :nail }
-const plain = SetMenu { name: "Plain", price: 4500, includes: [a_color_each] }
 
 const two_art = SetMenu {
   name: "Two Art",
@@ -39,59 +27,46 @@ const accent = SetMenu {
 
 fn pearls(count: Size) -> List<Text> { List.filled(count, "pearl") }
 
-fn nude_with(art: List<Text>) -> Nail { Nail { layers: ["nude"] + art } }
-
-const nude = Hand.all(nude_with([]))
-
-fn charged(priced: Quote) -> List<Text> {
-  priced.bill.design.layers
-    .filter(layer => layer.covered_by is none)
-    .map(layer => "{layer.side.name} {layer.finger.name} {layer.decoration.name}")
-}
-
 fn art_nails(priced: Quote) -> List<Text> {
   priced.bill.design.art_nails.map(nail => "{nail.side.name} {nail.finger.name}")
 }
 
-fn amounts(priced: Quote) -> Text {
-  "{priced.subtotal}, {priced.total} with tax, {priced.minutes} min"
-}
-
 test "what one nail doesn't use never moves to another" {
   priced = quote(salon([plain]), Order {
-    left: Hand { ..nude, thumb: nude_with(["nude"]) },
-    right: Hand { ..nude, little: Nail {} },
+    left: Hand { ..nude_hand, thumb: nude_with(["nude"]) },
+    right: Hand { ..nude_hand, little: Nail {} },
   })
 
   expect charged(priced) == ["left thumb nude"]
   expect priced.bill.design.layers[1].covered_by is none
-  expect amounts(priced) == "5050, 5555 with tax, 30 min"
+  expect summary(priced) == "Plain: 5050, 5555 with tax, 30 min"
 }
 
 test "a covered layer names its allowance, whichever nail it's on" {
   set = SetMenu { ..plain, includes: [a_color_each, Allowance { count: 1, kinds: [:stone] }] }
-  priced =
-    quote(salon([set]), Order { left: nude, right: Hand { ..nude, little: nude_with(["pearl"]) } })
+  priced = quote(salon([set]), Order {
+    left: nude_hand,
+    right: Hand { ..nude_hand, little: nude_with(["pearl"]) },
+  })
+
   expect priced.bill.design.layers.filter_map(layer => layer.covered_by)
     == [0, 0, 0, 0, 0, 0, 0, 0, 0, 0, 1]
 }
 
-fn flower_on_ring(pearl_count: Size) -> Hand {
-  Hand { ..nude, ring: nude_with(["flower"] + pearls(pearl_count)) }
-}
+fn flower_on_ring(pearl_count: Size) -> Hand { nude_with_ring(["flower"] + pearls(pearl_count)) }
 
 test "art on two nails is all in the set" {
   priced = quote(salon([two_art]), Order { left: flower_on_ring(3), right: flower_on_ring(3) })
   expect art_nails(priced) == ["left ring", "right ring"]
   expect charged(priced).is_empty()
-  expect amounts(priced) == "6500, 7150 with tax, 60 min"
+  expect summary(priced) == "Two Art: 6500, 7150 with tax, 60 min"
 }
 
 test "one art nail can't use the other's stones" {
   priced = quote(salon([two_art]), Order { left: flower_on_ring(5), right: flower_on_ring(1) })
   expect charged(priced) == ["left ring pearl", "left ring pearl"]
   expect priced.bill.design.layers[8..10].all(layer => layer.covered_by is none)  // The last two.
-  expect amounts(priced) == "6800, 7480 with tax, 60 min"
+  expect summary(priced) == "Two Art: 6800, 7480 with tax, 60 min"
 }
 
 test "art that's spread over eight nails is covered on two" {
@@ -100,23 +75,27 @@ test "art that's spread over eight nails is covered on two" {
   priced = quote(salon([two_art]), Order { left: hand, right: hand })
   expect art_nails(priced) == ["left ring", "right ring"]
   expect charged(priced).map(layer => layer.ends_with("pearl")) == [true; 6]
-  expect amounts(priced) == "7400, 8140 with tax, 60 min"
+  expect summary(priced) == "Two Art: 7400, 8140 with tax, 60 min"
 }
 
 test "the dearest nail needn't be an art nail, on either hand" {
   wanted = Order {
-    left: Hand { ..nude, thumb: nude_with(["flower"]), ring: nude_with(["french"] + pearls(5)) },
+    left: Hand {
+      ..nude_hand,
+      thumb: nude_with(["flower"]),
+      ring: nude_with(["french"] + pearls(5)),
+    },
     right: flower_on_ring(1),
   }
 
   priced = quote(salon([two_art]), wanted)
   expect art_nails(priced) == ["left thumb", "right ring"]
   expect charged(priced) == (["french"] + pearls(5)).map(name => "left ring {name}")
-  expect amounts(priced) == "7650, 8415 with tax, 64 min"
+  expect summary(priced) == "Two Art: 7650, 8415 with tax, 64 min"
 
   swapped = quote(salon([two_art]), wanted.with_hands_swapped())
   expect art_nails(swapped) == ["left ring", "right thumb"]
-  expect amounts(swapped) == amounts(priced)
+  expect summary(swapped) == summary(priced)
 }
 
 test "an art nail isn't spent on what another allowance can cover" {
@@ -127,7 +106,7 @@ test "an art nail isn't spent on what another allowance can cover" {
 
   expect art_nails(priced) == ["right index"]
   expect charged(priced).is_empty()
-  expect amounts(priced) == "1000, 1100 with tax, 18 min"
+  expect summary(priced) == "Accent: 1000, 1100 with tax, 18 min"
 }
 
 test "of equally cheap choices, the fewest art nails are taken, and then the earliest" {
@@ -154,7 +133,7 @@ test "all ten nails can be art nails" {
 test "a set with art nails competes at its lowest price" {
   alone = quote(salon([two_art]), french_tips)
   expect alone.bill.design.set is none and art_nails(alone).is_empty()
-  expect amounts(alone) == "9500, 10450 with tax, 70 min"
+  expect summary(alone) == "no set: 9500, 10450 with tax, 70 min"
   expect alone.offers.map(offer => offer.outcome) == [:priced(9700)]
 
   both = quote(Menu { ..salon([two_art, plain]), prices_include_tax: true }, french_tips)

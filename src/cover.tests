@@ -1,10 +1,7 @@
 import random
 import ./chart { Chart }
+import ./helpers { layer_of }
 import ./menu { Kind }
-
-fn layer_of(name: Str, kind: Kind, price: Yen) -> Layer {
-  Layer { side: :left, finger: :ring, decoration: Decoration { name, kind, price, minutes: 1 } }
-}
 
 const french = layer_of("french", :painting, 300)
 const flower = layer_of("flower", :painting, 800)

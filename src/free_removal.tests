@@ -1,35 +1,17 @@
 // Sets that come with free removal, as a caller of the library sees them.
-import nailprice { Allowance, Decoration, Hand, Menu, Nail, Order, Quote, Service, SetMenu, quote }
+import nailprice { Allowance, Hand, Menu, Nail, Order, Quote, Service, SetMenu, quote }
+import ./helpers { nude_hand, plain, salon, summary }
 
-fn salon(sets: List<SetMenu>) -> Menu {
-  Menu {
-    decorations: [Decoration { name: "nude", kind: :color, price: 550, minutes: 3 }],
-    sets,
-    removals: [
-      Service { name: "our gel", price: 150, minutes: 2 },
-      Service { name: "acrylic", price: 400, minutes: 5 },
-    ],
-    repairs: [Service { name: "crack", price: 500, minutes: 6 }],
-    extensions: [Service { name: "acrylic", price: 1200, minutes: 12 }],
-  }
-}
-
-const refill = SetMenu {
-  name: "Refill",
-  price: 4500,
-  includes: [Allowance { count: 1, kinds: [:color], per: :nail }],
-  free_removals: ["our gel"],
-}
-
-const plain = SetMenu { name: "Plain", price: 4000, includes: refill.includes }
+const refill = SetMenu { ..plain, name: "Refill", free_removals: ["gel"] }
+const cheaper = SetMenu { ..plain, price: 4000 }
 
 test "a free removal has to be a removal, even in a set that the customer can't have" {
-  name = each("crack", "nude", "Our gel", "")
-  set = SetMenu { ..refill, free_removals: ["our gel", name], first_visit_only: each(false, true) }
-  expect quote(salon([plain, set]), Order {}) fails :unknown_removal("Refill", name)
+  name = each("crack", "nude", "Gel", "")
+  set = SetMenu { ..refill, free_removals: ["gel", name], first_visit_only: each(false, true) }
+  expect quote(salon([cheaper, set]), Order {}) fails :unknown_removal("Refill", name)
 }
 
-const over_gel = Nail { layers: ["nude"], existing: "our gel" }
+const over_gel = Nail { layers: ["nude"], existing: "gel" }
 const over_acrylic = Nail { layers: ["nude"], existing: "acrylic" }
 const all_gel = Order { left: Hand.all(over_gel), right: Hand.all(over_gel) }
 
@@ -43,11 +25,6 @@ const gel_and_acrylic = Order {
 
 fn which_are_free(priced: Quote) -> List<Bool> { priced.bill.removals.map(item => item.is_free) }
 
-fn summary(priced: Quote) -> Text {
-  set = priced.bill.design.set?.name else "no set"
-  "{set}: {priced.subtotal}, {priced.total} with tax, {priced.minutes} min"
-}
-
 test "a removal that the set names is free on every nail, and still takes its time" {
   priced = quote(salon([refill]), all_gel)
   expect which_are_free(priced) == [true; 10]
@@ -55,7 +32,7 @@ test "a removal that the set names is free on every nail, and still takes its ti
 }
 
 test "a removal is free on a nail that gets no layers" {
-  right = Hand { ..all_gel.right, little: Nail { existing: "our gel" } }
+  right = Hand { ..all_gel.right, little: Nail { existing: "gel" } }
   priced = quote(salon([refill]), Order { ..all_gel, right })
   expect which_are_free(priced) == [true; 10]
   expect summary(priced) == "Refill: 4500, 4950 with tax, 47 min"
@@ -68,7 +45,7 @@ test "a removal that the set doesn't name is charged" {
 }
 
 test "a name that's listed twice counts once, and an extension of that name is charged" {
-  set = SetMenu { ..refill, free_removals: ["acrylic", "our gel", "acrylic"] }
+  set = SetMenu { ..refill, free_removals: ["acrylic", "gel", "acrylic"] }
   priced = quote(Menu { ..salon([set]), prices_include_tax: true }, gel_and_acrylic)
   expect which_are_free(priced) == [true; 10]
   expect (priced.bill.repairs + priced.bill.extensions).map(item => item.is_free) == [false, false]
@@ -91,7 +68,7 @@ test "removal is charged if the customer can't have the set" {
 test "a free removal uses no allowance, and makes no art nail" {
   includes: List<Allowance> = [Allowance { count: 1, kinds: [:color], per: :art_nail }]
   priced = quote(salon([SetMenu { ..refill, price: 500, art_nails: 2, includes }]), Order {
-    left: Hand.all(Nail { existing: "our gel" }),
+    left: Hand.all(Nail { existing: "gel" }),
     right: Hand { ring: over_gel },
   })
 
@@ -106,30 +83,27 @@ test "a set is chosen if its free removals make it cheaper than individual price
 }
 
 test "a dearer set is chosen just if its free removals make up the difference" {
-  menu = salon(if each(false, true) { [plain, refill] } else { [refill, plain] })
+  menu = salon(if each(false, true) { [cheaper, refill] } else { [refill, cheaper] })
   expect summary(quote(menu, all_gel)) == "Refill: 4500, 4950 with tax, 50 min"
 
-  nude = Hand.all(Nail { layers: ["nude"] })
-  priced = quote(menu, Order { left: Hand { ..nude, thumb: over_gel }, right: nude })
+  priced = quote(menu, Order { left: Hand { ..nude_hand, thumb: over_gel }, right: nude_hand })
   expect which_are_free(priced) == [false]
   expect summary(priced) == "Plain: 4150, 4565 with tax, 32 min"
 }
 
 test "ties are judged with the removals counted" {
   tied = SetMenu { ..refill, price: 5500 }
-  expect quote(salon([plain, tied]), all_gel).bill.design.set == plain
-  expect quote(salon([tied, plain]), all_gel).bill.design.set == tied
+  expect quote(salon([cheaper, tied]), all_gel).bill.design.set == cheaper
+  expect quote(salon([tied, cheaper]), all_gel).bill.design.set == tied
 
-  twice = SetMenu { ..refill, price: 7000, free_removals: ["our gel", "our gel"] }
+  twice = SetMenu { ..refill, price: 7000, free_removals: ["gel", "gel"] }
   expect quote(salon([twice]), all_gel).bill.design.set == twice
   expect quote(salon([SetMenu { ..twice, price: 7001 }]), all_gel).bill.design.set is none
 }
 
 test "a set can win on its removals alone, however dear they are" {
-  removals: List<Service> = [
-    Service { name: "our gel", price: each(450, Int.max_value()), minutes: 2 },
-  ]
-  bare = Hand.all(Nail { existing: "our gel" })
+  removals: List<Service> = [Service { name: "gel", price: each(450, Int.max_value()), minutes: 2 }]
+  bare = Hand.all(Nail { existing: "gel" })
   expect summary(quote(Menu { ..salon([refill]), removals }, Order { left: bare, right: bare }))
     == "Refill: 4500, 4950 with tax, 20 min"
 }
@@ -138,7 +112,7 @@ test "the comparison shows each design's price, and what the set would save on r
   trial = SetMenu { ..refill, name: "Trial", first_visit_only: true }
   restart = SetMenu { ..refill, name: "Restart", free_removals: ["acrylic"] }
   deluxe = SetMenu { ..refill, name: "Deluxe", price: 9000 }
-  priced = quote(salon([plain, refill, trial, restart, deluxe]), all_gel)
+  priced = quote(salon([cheaper, refill, trial, restart, deluxe]), all_gel)
   expect priced.offers.map(offer => offer.removal_saving) == [0, 1500, 0, 0, 1500]
   expect nailprice.receipt(priced).lines().last_items(5) == [
     "Plain    ¥4,000",

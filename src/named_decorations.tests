@@ -1,25 +1,10 @@
 // Allowances that name decorations, with or without kinds, as a caller of the library sees them.
-import nailprice { Allowance, Decoration, Hand, Menu, Nail, Order, Quote, Service, SetMenu, quote }
-
-fn salon(sets: List<SetMenu>) -> Menu {
-  Menu {
-    decorations: [
-      Decoration { name: "nude", kind: :color, price: 550, minutes: 3 },
-      Decoration { name: "french", kind: :painting, price: 400, minutes: 4 },
-      Decoration { name: "flower", kind: :painting, price: 900, minutes: 12 },
-      Decoration { name: "pearl", kind: :stone, price: 150, minutes: 1 },
-    ],
-    sets,
-  }
-}
+import nailprice { Allowance, Hand, Menu, Nail, Order, Service, SetMenu, quote }
+import ./helpers { charged, nude_with_ring, salon, summary }
 
 fn office(art: List<Allowance>) -> SetMenu {
   ten_colors = Allowance { count: 10, kinds: [:color] }
   SetMenu { name: "Office", price: 4500, includes: [ten_colors] + art }
-}
-
-fn nude_with_ring(art: List<Text>) -> Hand {
-  Hand { ..Hand.all(Nail { layers: ["nude"] }), ring: Nail { layers: ["nude"] + art } }
 }
 
 const two_flowers = Order { left: nude_with_ring(["flower"]), right: nude_with_ring(["flower"]) }
@@ -54,22 +39,11 @@ test "any other mistake in the menu is reported first, even in a later set" {
   later = SetMenu { name: "Later", price: 100, includes: [] }
   opals = SetMenu { ..later, includes: [Allowance { count: 1, decorations: ["opal"] }] }
   artless = SetMenu { ..later, art_nails: 1 }
-  refill = SetMenu { ..later, free_removals: ["gel"] }
+  refill = SetMenu { ..later, free_removals: ["silk"] }
   expect quote(salon([unclear, later, later]), two_flowers) fails :listed_twice(:set, "Later")
   expect quote(salon([unclear, opals]), two_flowers) fails :unknown_in_set("Later", "opal")
   expect quote(salon([unclear, artless]), two_flowers) fails :no_art_allowance("Later")
-  expect quote(salon([unclear, refill]), two_flowers) fails :unknown_removal("Later", "gel")
-}
-
-fn charged(priced: Quote) -> List<Text> {
-  priced.bill.design.layers
-    .filter(layer => layer.covered_by is none)
-    .map(layer => "{layer.side.name} {layer.decoration.name}")
-}
-
-fn summary(priced: Quote) -> Text {
-  set = priced.bill.design.set?.name else "no set"
-  "{set}: {priced.subtotal}, {priced.total} with tax, {priced.minutes} min"
+  expect quote(salon([unclear, refill]), two_flowers) fails :unknown_removal("Later", "silk")
 }
 
 const french_only = Allowance { count: 2, decorations: ["french"] }
@@ -77,7 +51,7 @@ const any_paintings = Allowance { count: 2, kinds: [:painting] }
 
 test "an allowance for French only covers no flower" {
   priced = quote(salon([office([french_only])]), two_flowers)
-  expect charged(priced) == ["left flower", "right flower"]
+  expect charged(priced) == ["left ring flower", "right ring flower"]
   expect summary(priced) == "Office: 6300, 6930 with tax, 54 min"
 }
 
@@ -90,7 +64,7 @@ test "an allowance for any painting covers flowers" {
 test "an allowance with a kind and a decoration of another kind covers either" {
   set = office([Allowance { ..french_only, kinds: [:stone] }])
   priced = quote(salon([set]), Order { ..two_flowers, left: nude_with_ring(["french", "pearl"]) })
-  expect charged(priced) == ["right flower"]
+  expect charged(priced) == ["right ring flower"]
   expect summary(priced) == "Office: 5400, 5940 with tax, 47 min"
 }
 

@@ -1,7 +1,8 @@
 import ./menu { Allowance, Decoration, SetMenu, TimeBlock }
 import ./order { Hand, Nail }
 
-const salon = Menu {
+// No two of its prices are the same, so that a sum shows what was charged.
+const boutique = Menu {
   decorations: [
     Decoration { name: "nude", kind: :color, price: 500, minutes: 3 },
     Decoration { name: "red", kind: :color, price: 600, minutes: 3 },
@@ -30,7 +31,7 @@ const salon = Menu {
 fn on_thumb(layers: List<Text>) -> Order { Order { left: Hand { thumb: Nail { layers } } } }
 
 test "each layer is charged at its own price, on its own finger" {
-  priced = quote(salon, Order {
+  priced = quote(boutique, Order {
     left: Hand { ring: Nail { layers: ["nude", "pearl", "pearl"] } },
     right: Hand { thumb: Nail { layers: ["red"] } },
   })
@@ -41,19 +42,19 @@ test "each layer is charged at its own price, on its own finger" {
   ) == ["left ring nude", "left ring pearl", "left ring pearl", "right thumb red"]
 }
 
-expect quote(salon, Order {}).total == 0
+expect quote(boutique, Order {}).total == 0
 
-expect quote(salon, on_thumb(["nude", "gold"])) fails :not_on_menu(:decoration, "gold")
+expect quote(boutique, on_thumb(["nude", "gold"])) fails :not_on_menu(:decoration, "gold")
 
 test "a menu with two prices for one name is refused" {
-  var twice = salon
+  var twice = boutique
   twice.decorations.push(Decoration { name: "red", kind: :color, price: 1, minutes: 3 })
   expect quote(twice, Order {}) fails :listed_twice(:decoration, "red")
 }
 
 test "a set covers both hands, and the rest is charged on top" {
   red = Hand.all(Nail { layers: ["red"] })
-  priced = quote(salon, Order {
+  priced = quote(boutique, Order {
     left: red,
     right: Hand { ..red, ring: Nail { layers: ["red", "flower"] } },
   })
@@ -63,7 +64,7 @@ test "a set covers both hands, and the rest is charged on top" {
 }
 
 test "a set that misspells a decoration is refused" {
-  var misspelled = salon
+  var misspelled = boutique
   misspelled.sets[0].not_with.push("flour")
   expect quote(misspelled, Order {}) fails :unknown_in_set("one color", "flour")
   misspelled.sets[0].includes[0].decorations.push("perl")
@@ -81,7 +82,7 @@ const full_visit = Order {
 }
 
 test "care, extra time and the surcharge are added to the set, and then tax" {
-  priced = quote(salon, full_visit)
+  priced = quote(boutique, full_visit)
   expect priced.subtotal == 4000 + 5 * 200 + 450 + 550 + 1000 + 1500 + 2 * 700
   expect priced.tax == 990
   expect priced.total == 10_890
@@ -89,7 +90,7 @@ test "care, extra time and the surcharge are added to the set, and then tax" {
 
 test "extra time is charged by the started block" {
   (minutes, price) = each((0, 0), (1, 700), (15, 700), (16, 1400))
-  expect quote(salon, Order { extra_minutes: minutes }).subtotal == price
+  expect quote(boutique, Order { extra_minutes: minutes }).subtotal == price
 }
 
 test "tax is rounded down once, on the whole bill" {
@@ -142,11 +143,14 @@ test "the tax that's included is rounded down once, on the whole bill" {
 }
 
 test "care, an artist or time that the salon doesn't offer is refused" {
-  expect quote(Menu { ..salon, removals: [] }, full_visit) fails :not_on_menu(:removal, "gel")
-  expect quote(Menu { ..salon, repairs: [] }, full_visit) fails :not_on_menu(:repair, "crack")
-  expect quote(Menu { ..salon, extensions: [] }, full_visit) fails :not_on_menu(:extension, "tip")
-  expect quote(Menu { ..salon, artists: [] }, full_visit) fails :not_on_menu(:artist, "Aoi")
-  expect quote(Menu { ..salon, extra_time: none }, full_visit) fails :no_extra_time
+  expect quote(Menu { ..boutique, removals: [] }, full_visit) fails :not_on_menu(:removal, "gel")
+  expect quote(Menu { ..boutique, repairs: [] }, full_visit) fails :not_on_menu(:repair, "crack")
+  expect quote(Menu { ..boutique, extensions: [] }, full_visit) fails :not_on_menu(
+    :extension,
+    "tip",
+  )
+  expect quote(Menu { ..boutique, artists: [] }, full_visit) fails :not_on_menu(:artist, "Aoi")
+  expect quote(Menu { ..boutique, extra_time: none }, full_visit) fails :no_extra_time
 }
 
 test "a refusal names the care that's missing, among care that isn't" {
@@ -158,17 +162,17 @@ test "a refusal names the care that's missing, among care that isn't" {
   )
 
   order = Order { left: Hand { ..Hand.all(known), middle: odd } }
-  expect quote(salon, order) fails :not_on_menu(section, "silk")
+  expect quote(boutique, order) fails :not_on_menu(section, "silk")
 }
 
 test "every section of the menu is checked for a repeated name" {
-  expect Menu { ..salon, sets: salon.sets + salon.sets }.mistake()
+  expect Menu { ..boutique, sets: boutique.sets + boutique.sets }.mistake()
     == :listed_twice(:set, "one color")
-  twice = salon.repairs + salon.repairs
-  expect Menu { ..salon, removals: twice }.mistake() == :listed_twice(:removal, "crack")
-  expect Menu { ..salon, repairs: twice }.mistake() == :listed_twice(:repair, "crack")
-  expect Menu { ..salon, extensions: twice }.mistake() == :listed_twice(:extension, "crack")
-  expect Menu { ..salon, artists: salon.artists + salon.artists }.mistake()
+  twice = boutique.repairs + boutique.repairs
+  expect Menu { ..boutique, removals: twice }.mistake() == :listed_twice(:removal, "crack")
+  expect Menu { ..boutique, repairs: twice }.mistake() == :listed_twice(:repair, "crack")
+  expect Menu { ..boutique, extensions: twice }.mistake() == :listed_twice(:extension, "crack")
+  expect Menu { ..boutique, artists: boutique.artists + boutique.artists }.mistake()
     == :listed_twice(:artist, "Aoi")
 }
 
@@ -190,11 +194,12 @@ test "the largest prices add up exactly" {
 }
 
 test "the appointment has time for every layer, all the care and the blocks that were bought" {
-  expect quote(salon, full_visit).minutes == 20 + 10 * 3 + 5 * 2 + 6 + 7 + 11 + 30
-  expect quote(Menu { ..salon, sets: [] }, full_visit).minutes == quote(salon, full_visit).minutes
+  expect quote(boutique, full_visit).minutes == 20 + 10 * 3 + 5 * 2 + 6 + 7 + 11 + 30
+  expect quote(Menu { ..boutique, sets: [] }, full_visit).minutes
+    == quote(boutique, full_visit).minutes
 }
 
 test "the appointment is rounded up to whole slots" {
   (base_minutes, booked) = each((0, 0), (1, 15), (15, 15), (16, 30))
-  expect quote(Menu { ..salon, base_minutes, slot_minutes: 15 }, Order {}).minutes == booked
+  expect quote(Menu { ..boutique, base_minutes, slot_minutes: 15 }, Order {}).minutes == booked
 }

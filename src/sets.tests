@@ -1,8 +1,5 @@
-import ./menu { Allowance, Decoration, Kind, Yen }
-
-fn layer_of(name: Str, kind: Kind, price: Yen) -> Layer {
-  Layer { side: :left, finger: :ring, decoration: Decoration { name, kind, price, minutes: 1 } }
-}
+import ./helpers { layer_of }
+import ./menu { Allowance, Yen }
 
 const red = layer_of("red", :color, 600)
 const nude = layer_of("nude", :color, 500)
