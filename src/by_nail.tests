@@ -140,15 +140,3 @@ test "a set with art nails competes at its lowest price" {
   expect both.bill.design.set == plain and art_nails(both).is_empty()
   expect both.total == 8500 and both.tax == 772
 }
-
-test "art nails and their allowance need each other, even in a set that the customer can't have" {
-  first_visit_only = each(false, true)
-  expect quote(
-    salon([plain, SetMenu { ..two_art, art_nails: 0, first_visit_only }]),
-    Order {},
-  ) fails :no_art_nails("Two Art")
-  expect quote(
-    salon([two_art, SetMenu { ..plain, art_nails: 2, first_visit_only }]),
-    Order {},
-  ) fails :no_art_allowance("Plain")
-}

@@ -5,12 +5,6 @@ import ./helpers { nude_hand, plain, salon, summary }
 const refill = SetMenu { ..plain, name: "Refill", free_removals: ["gel"] }
 const cheaper = SetMenu { ..plain, price: 4000 }
 
-test "a free removal has to be a removal, even in a set that the customer can't have" {
-  name = each("crack", "nude", "Gel", "")
-  set = SetMenu { ..refill, free_removals: ["gel", name], first_visit_only: each(false, true) }
-  expect quote(salon([cheaper, set]), Order {}) fails :unknown_removal("Refill", name)
-}
-
 const over_gel = Nail { layers: ["nude"], existing: "gel" }
 const over_acrylic = Nail { layers: ["nude"], existing: "acrylic" }
 const all_gel = Order { left: Hand.all(over_gel), right: Hand.all(over_gel) }

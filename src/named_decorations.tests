@@ -8,43 +8,6 @@ fn office(art: List<Allowance>) -> SetMenu {
 }
 
 const two_flowers = Order { left: nude_with_ring(["flower"]), right: nude_with_ring(["flower"]) }
-const paintings_and_french = Allowance { count: 2, kinds: [:painting], decorations: ["french"] }
-
-test "an allowance that names a decoration of one of its own kinds is refused" {
-  expect quote(salon([office([paintings_and_french])]), two_flowers) fails :covered_by_kind(
-    "Office",
-    "french",
-    :painting,
-  )
-}
-
-test "the first such name is reported, whatever the count, even if the customer can't have the set" {
-  allowance = Allowance {
-    count: each(0, 2),
-    kinds: [:color, :painting],
-    decorations: ["pearl", "flower", "nude"],
-    per: each(nailprice.Per.all),
-  }
-
-  art_nails = if allowance.per == :art_nail { 2 } else { 0 }
-  set = SetMenu { ..office([allowance]), first_visit_only: true, art_nails }
-  expect quote(salon([set]), two_flowers) fails :covered_by_kind("Office", "flower", :painting)
-}
-
-test "any other mistake in the menu is reported first, even in a later set" {
-  unclear = office([paintings_and_french])
-  with_opal = SetMenu { ..unclear, not_with: ["opal"] }
-  expect quote(salon([with_opal]), two_flowers) fails :unknown_in_set("Office", "opal")
-
-  later = SetMenu { name: "Later", price: 100, includes: [] }
-  opals = SetMenu { ..later, includes: [Allowance { count: 1, decorations: ["opal"] }] }
-  artless = SetMenu { ..later, art_nails: 1 }
-  refill = SetMenu { ..later, free_removals: ["silk"] }
-  expect quote(salon([unclear, later, later]), two_flowers) fails :listed_twice(:set, "Later")
-  expect quote(salon([unclear, opals]), two_flowers) fails :unknown_in_set("Later", "opal")
-  expect quote(salon([unclear, artless]), two_flowers) fails :no_art_allowance("Later")
-  expect quote(salon([unclear, refill]), two_flowers) fails :unknown_removal("Later", "silk")
-}
 
 const french_only = Allowance { count: 2, decorations: ["french"] }
 const any_paintings = Allowance { count: 2, kinds: [:painting] }

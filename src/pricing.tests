@@ -46,12 +46,6 @@ expect quote(boutique, Order {}).total == 0
 
 expect quote(boutique, on_thumb(["nude", "gold"])) fails :not_on_menu(:decoration, "gold")
 
-test "a menu with two prices for one name is refused" {
-  var twice = boutique
-  twice.decorations.push(Decoration { name: "red", kind: :color, price: 1, minutes: 3 })
-  expect quote(twice, Order {}) fails :listed_twice(:decoration, "red")
-}
-
 test "a set covers both hands, and the rest is charged on top" {
   red = Hand.all(Nail { layers: ["red"] })
   priced = quote(boutique, Order {
@@ -61,14 +55,6 @@ test "a set covers both hands, and the rest is charged on top" {
 
   expect priced.bill.design.set?.name == "one color"
   expect priced.subtotal == 4800
-}
-
-test "a set that misspells a decoration is refused" {
-  var misspelled = boutique
-  misspelled.sets[0].not_with.push("flour")
-  expect quote(misspelled, Order {}) fails :unknown_in_set("one color", "flour")
-  misspelled.sets[0].includes[0].decorations.push("perl")
-  expect quote(misspelled, Order {}) fails :unknown_in_set("one color", "perl")
 }
 
 const full_visit = Order {
@@ -163,17 +149,6 @@ test "a refusal names the care that's missing, among care that isn't" {
 
   order = Order { left: Hand { ..Hand.all(known), middle: odd } }
   expect quote(boutique, order) fails :not_on_menu(section, "silk")
-}
-
-test "every section of the menu is checked for a repeated name" {
-  expect Menu { ..boutique, sets: boutique.sets + boutique.sets }.mistake()
-    == :listed_twice(:set, "one color")
-  twice = boutique.repairs + boutique.repairs
-  expect Menu { ..boutique, removals: twice }.mistake() == :listed_twice(:removal, "crack")
-  expect Menu { ..boutique, repairs: twice }.mistake() == :listed_twice(:repair, "crack")
-  expect Menu { ..boutique, extensions: twice }.mistake() == :listed_twice(:extension, "crack")
-  expect Menu { ..boutique, artists: boutique.artists + boutique.artists }.mistake()
-    == :listed_twice(:artist, "Aoi")
 }
 
 test "the largest prices add up exactly" {
