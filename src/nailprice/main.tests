@@ -5,20 +5,17 @@ const sample_menu: Str = embed "../../sample/menu.json"
 const sample_order: Str = embed "../../sample/order.json"
 const sample_receipt: Str = embed "../../sample/receipt.txt"
 
-fn with_tool(scene: fn()) {
-  files: List<(Str, Text)> = [
-    ("menu", sample_menu),
-    ("order", sample_order),
-    ("negative", sample_menu.replace("550", "-1")),
-    ("twice", sample_menu.replace("Office", "Trial")),
-    ("misspelled", sample_menu.replace(`["french"]`, `["frensh"]`)),
-    ("vague", sample_menu.replace(`, "decorations": ["french"]`, "")),
-    ("unknown", sample_menu.replace("not_with", "never_with")),
-    ("overtaxed", sample_menu.replace(`"tax_percent": 10`, `"tax_percent": 101`)),
-    ("plain", `{"decorations": [{"name": "nude", "kind": "color", "price": 500, "minutes": 3}]}`),
-  ]
+// Runs the command once, on a machine that has just the files "menu" and "order". If the last
+// argument is -, the order is on standard input.
+fn run_on(menu: Str, order: Str, arguments: Str = "menu -") -> CommandResult {
+  files: List<(Str, [u8])> = [("menu", menu.bytes), ("order", order.bytes)]
+  input = if arguments.ends_with("-") { order } else { "" }
+  var outcome = CommandResult {}
+  scenarios.run(main, autostart: false, files: files, () => {
+    outcome = run_command(arguments, input: input)
+  })
 
-  scenarios.run(main, autostart: false, files: files.map(file => (file.0, file.1.bytes)), scene)
+  outcome
 }
 
 fn refusal(exit_code: u8, message: Str) -> CommandResult {
@@ -26,10 +23,11 @@ fn refusal(exit_code: u8, message: Str) -> CommandResult {
 }
 
 test "the sample order gets the sample receipt" with scenarios {
-  with_tool(() => {
-    expect run_command("menu order") == CommandResult { stdout: sample_receipt }
-  })
+  expect run_on(sample_menu, sample_order, "menu order") == CommandResult { stdout: sample_receipt }
 }
+
+const nude_menu: Str =
+  `{"decorations": [{"name": "nude", "kind": "color", "price": 500, "minutes": 3}]}`
 
 test "a menu with no sets gives individual prices" with scenarios {
   expected = """
@@ -42,48 +40,42 @@ test "a menu with no sets gives individual prices" with scenarios {
 
     """
 
-  with_tool(() => {
-    expect run_command("plain -", input: `{"left": {"ring": {"layers": ["nude"]}}}`)
-      == CommandResult { stdout: expected }
-  })
+  expect run_on(nude_menu, `{"left": {"ring": {"layers": ["nude"]}}}`)
+    == CommandResult { stdout: expected }
 }
 
 test "what can't be priced is refused, with the reason" with scenarios {
-  with_tool(() => {
-    expect run_command("menu -", input: `{"left": {"ring": {"layers": ["gold"]}}}`)
-      == refusal(1, `the menu has no decoration "gold"`)
-    expect run_command("menu -", input: `{"left": {"pinky": {}}}`)
-      == refusal(1, `in the order, at left.pinky: line 1: the name at column 11 isn't allowed here`)
-    expect run_command("negative -", input: `{}`)
-      == refusal(1, `in the menu, at decorations[0].price: must be at least 0`)
-    expect run_command("vague order")
-      == refusal(1, "in the menu, at sets[2].includes[1]: must list kinds or decorations")
-    expect run_command("twice order") == refusal(1, `the menu lists the set "Trial" twice`)
-    expect run_command("misspelled order")
-      == refusal(1, `the set "Office" names "frensh", which isn't among the menu's decorations`)
-    expect run_command("plain -", input: `{"extra_minutes": 1}`)
-      == refusal(1, "the menu has no price for extra time")
-    expect run_command("menu x") == refusal(2, `"x": no such file or folder`)
-  })
+  expect run_on(sample_menu, `{"left": {"ring": {"layers": ["gold"]}}}`)
+    == refusal(1, `the menu has no decoration "gold"`)
+  expect run_on(sample_menu, `{"left": {"pinky": {}}}`)
+    == refusal(1, `in the order, at left.pinky: line 1: the name at column 11 isn't allowed here`)
+  expect run_on(sample_menu.replace("550", "-1"), `{}`)
+    == refusal(1, `in the menu, at decorations[0].price: must be at least 0`)
+  expect run_on(sample_menu.replace(`, "decorations": ["french"]`, ""), sample_order)
+    == refusal(1, "in the menu, at sets[2].includes[1]: must list kinds or decorations")
+  expect run_on(sample_menu.replace("Office", "Trial"), sample_order)
+    == refusal(1, `the menu lists the set "Trial" twice`)
+  expect run_on(sample_menu.replace(`["french"]`, `["frensh"]`), sample_order)
+    == refusal(1, `the set "Office" names "frensh", which isn't among the menu's decorations`)
+  expect run_on(nude_menu, `{"extra_minutes": 1}`)
+    == refusal(1, "the menu has no price for extra time")
+  expect run_on(sample_menu, sample_order, "menu x") == refusal(2, `"x": no such file or folder`)
 }
 
 test "JSON that could lose a layer or a condition unnoticed is refused" with scenarios {
-  with_tool(() => {
-    expect run_command("menu -", input: `{"left": {"ring": {"layers": ["nude"]}}, "left": {}}`)
-      == refusal(1, "in the order, at left: appears twice")
-    expect run_command("menu -", input: `{} {"artist": "Aoi"}`)
-      == refusal(1, "in the order: must be JSON, but has a syntax error at byte 3")
-    expect run_command("menu -", input: "")
-      == refusal(1, "in the order: must be JSON, but is empty")
-    expect run_command("menu -", input: `{"left": {"ring": {"layers": ["nude"`)
-      == refusal(1, "in the order: must be JSON, but ends too soon")
-    expect run_command("unknown order") == refusal(
-      1,
-      "in the menu, at sets[2].never_with: line 14: the name at column 39 isn't allowed here",
-    )
-    expect run_command("overtaxed order")
-      == refusal(1, "in the menu, at tax_percent: must be 0 to 100")
-  })
+  expect run_on(sample_menu, `{"left": {"ring": {"layers": ["nude"]}}, "left": {}}`)
+    == refusal(1, "in the order, at left: appears twice")
+  expect run_on(sample_menu, `{} {"artist": "Aoi"}`)
+    == refusal(1, "in the order: must be JSON, but has a syntax error at byte 3")
+  expect run_on(sample_menu, "") == refusal(1, "in the order: must be JSON, but is empty")
+  expect run_on(sample_menu, `{"left": {"ring": {"layers": ["nude"`)
+    == refusal(1, "in the order: must be JSON, but ends too soon")
+  expect run_on(sample_menu.replace("not_with", "never_with"), sample_order) == refusal(
+    1,
+    "in the menu, at sets[2].never_with: line 14: the name at column 39 isn't allowed here",
+  )
+  expect run_on(sample_menu.replace(`"tax_percent": 10`, `"tax_percent": 101`), sample_order)
+    == refusal(1, "in the menu, at tax_percent: must be 0 to 100")
 }
 
 test "a menu that leaves out a price, a time or a count is refused" with scenarios {
@@ -100,17 +92,12 @@ test "a menu that leaves out a price, a time or a count is refused" with scenari
   )
 
   salon = sample_menu.replace(field, "")
-  scenarios.run(main, autostart: false, files: [("menu", salon.bytes)], () => {
-    expect run_command("menu -", input: `{}`) == refusal(1, "in the menu, at {path}: is needed")
-  })
+  expect run_on(salon, `{}`) == refusal(1, "in the menu, at {path}: is needed")
 }
 
 test "a first visit gets the set that's kept for one" with scenarios {
   order = sample_order.replace(`"artist"`, `"first_visit": true, "artist"`)
-  with_tool(() => {
-    expect run_command("menu -", input: order).stdout.lines()[0].words().list()
-      == ["Set", "Trial", "¥3,500"]
-  })
+  expect run_on(sample_menu, order).stdout.lines()[0].words().list() == ["Set", "Trial", "¥3,500"]
 }
 
 const posted_menu: Str = `
@@ -135,10 +122,7 @@ const red_with_pearls: Str = `
   `
 
 // `settings` are the menu's other fields, each with a comma after it.
-fn with_posted_menu(settings: Str, scene: fn()) {
-  salon = posted_menu.replace("SETTINGS", settings)
-  scenarios.run(main, autostart: false, files: [("menu", salon.bytes)], scene)
-}
+fn posted_menu_with(settings: Str) -> Text { posted_menu.replace("SETTINGS", settings) }
 
 test "the receipt shows prices that include tax as they're posted" with scenarios {
   expected = """
@@ -155,10 +139,9 @@ test "the receipt shows prices that include tax as they're posted" with scenario
 
     """
 
-  with_posted_menu(`"prices_include_tax": true,`, () => {
-    expect run_command("menu -", input: `{"left": {"thumb": {"layers": ["red", "pearl"]}}}`)
-      == CommandResult { stdout: expected }
-  })
+  salon = posted_menu_with(`"prices_include_tax": true,`)
+  expect run_on(salon, `{"left": {"thumb": {"layers": ["red", "pearl"]}}}`)
+    == CommandResult { stdout: expected }
 }
 
 // The receipt's last lines, with one space between their columns.
@@ -176,28 +159,24 @@ test "the receipt says whether tax is included, even when there's none" with sce
   )
 
   order = `{"left": HAND, "right": HAND}`.replace("HAND", red_with_pearls)
-  with_posted_menu(settings, () => {
-    printed = run_command("menu -", input: order).stdout
-    expect last_rows(printed, 7) == [
-      "Subtotal ¥5,580",
-      tax,
-      "Total {total}",
-      "Appointment 36 min",
-      "",
-      "This design under each set, {basis}:",
-      "Plain ¥5,580",
-    ]
-  })
+  printed = run_on(posted_menu_with(settings), order).stdout
+  expect last_rows(printed, 7) == [
+    "Subtotal ¥5,580",
+    tax,
+    "Total {total}",
+    "Appointment 36 min",
+    "",
+    "This design under each set, {basis}:",
+    "Plain ¥5,580",
+  ]
 }
 
 test "the sample order has the same lines when the sample prices include tax" with scenarios {
   salon = sample_menu.replace(`"tax_percent"`, `"prices_include_tax": true, "tax_percent"`)
-  scenarios.run(main, autostart: false, files: [("menu", salon.bytes)], () => {
-    printed = run_command("menu -", input: sample_order).stdout
-    expect printed.lines()[..21] == sample_receipt.lines()[..21]
-    expect last_rows(printed, 10)[..4]
-      == ["Subtotal ¥9,850", "Tax included ¥895", "Total ¥9,850", "Appointment 120 min"]
-  })
+  printed = run_on(salon, sample_order).stdout
+  expect printed.lines()[..21] == sample_receipt.lines()[..21]
+  expect last_rows(printed, 10)[..4]
+    == ["Subtotal ¥9,850", "Tax included ¥895", "Total ¥9,850", "Appointment 120 min"]
 }
 
 test "prices_include_tax has to be true or false" with scenarios {
@@ -208,10 +187,8 @@ test "prices_include_tax has to be true or false" with scenarios {
     ("null", "is null"),
   )
 
-  with_posted_menu("\"prices_include_tax\": {value},", () => {
-    expect run_command("menu -", input: `{}`)
-      == refusal(1, "in the menu, at prices_include_tax: {reason}")
-  })
+  salon = posted_menu_with("\"prices_include_tax\": {value},")
+  expect run_on(salon, `{}`) == refusal(1, "in the menu, at prices_include_tax: {reason}")
 }
 
 const two_art: Str = `
@@ -226,10 +203,9 @@ const plain: Str = `
   {"name": "Plain", "price": 4500, "includes": [{"count": 1, "kinds": ["color"], "per": "nail"}]}
   `
 
-fn with_set(set: Str, scene: fn()) {
+fn flower_menu_with(set: Str) -> Text {
   flower = `{"name": "flower", "kind": "painting", "price": 900, "minutes": 12}`
-  salon = `{"decorations": [FLOWER], "sets": [SET]}`.replace("FLOWER", flower).replace("SET", set)
-  scenarios.run(main, autostart: false, files: [("menu", salon.bytes)], scene)
+  `{"decorations": [FLOWER], "sets": [SET]}`.replace("FLOWER", flower).replace("SET", set)
 }
 
 test "a set with art nails or their allowance, but not both, is refused by name" with scenarios {
@@ -244,9 +220,7 @@ test "a set with art nails or their allowance, but not both, is refused by name"
     ),
   )
 
-  with_set(set, () => {
-    expect run_command("menu -", input: `{}`) == refusal(1, message)
-  })
+  expect run_on(flower_menu_with(set), `{}`) == refusal(1, message)
 }
 
 test "art_nails has to be a whole number from 0 to 10" with scenarios {
@@ -258,10 +232,8 @@ test "art_nails has to be a whole number from 0 to 10" with scenarios {
     ("null", "is null"),
   )
 
-  with_set(two_art.replace(`"art_nails": 2`, "\"art_nails\": {value}"), () => {
-    expect run_command("menu -", input: `{}`)
-      == refusal(1, "in the menu, at sets[0].art_nails: {reason}")
-  })
+  salon = flower_menu_with(two_art.replace(`"art_nails": 2`, "\"art_nails\": {value}"))
+  expect run_on(salon, `{}`) == refusal(1, "in the menu, at sets[0].art_nails: {reason}")
 }
 
 test "per has to be design, nail or art_nail" with scenarios {
@@ -273,10 +245,8 @@ test "per has to be design, nail or art_nail" with scenarios {
     ("null", "is null"),
   )
 
-  with_set(plain.replace(`"nail"`, value), () => {
-    expect run_command("menu -", input: `{}`)
-      == refusal(1, "in the menu, at sets[0].includes[0].per: {reason}")
-  })
+  salon = flower_menu_with(plain.replace(`"nail"`, value))
+  expect run_on(salon, `{}`) == refusal(1, "in the menu, at sets[0].includes[0].per: {reason}")
 }
 
 test "the receipt lists the art nails straight after the set" with scenarios {
@@ -303,9 +273,7 @@ test "the receipt lists the art nails straight after the set" with scenarios {
 
     """
 
-  with_set(accent, () => {
-    expect run_command("menu -", input: order) == CommandResult { stdout: expected }
-  })
+  expect run_on(flower_menu_with(accent), order) == CommandResult { stdout: expected }
 }
 
 const refill_menu: Str = `
@@ -334,9 +302,7 @@ test "free_removals has to be a list of the menu's removals" with scenarios {
   )
 
   salon = refill_menu.replace(`["our gel"]`, value)
-  scenarios.run(main, autostart: false, files: [("menu", salon.bytes)], () => {
-    expect run_command("menu -", input: `{}`) == refusal(1, message)
-  })
+  expect run_on(salon, `{}`) == refusal(1, message)
 }
 
 test "each free removal keeps its row, and is in the set" with scenarios {
@@ -348,17 +314,13 @@ test "each free removal keeps its row, and is in the set" with scenarios {
     side => fingers.map(finger => "{side} {finger} removal: our gel in set")
   )
 
-  scenarios.run(main, autostart: false, files: [("menu", refill_menu.bytes)], () => {
-    rows = last_rows(run_command("menu -", input: order).stdout, 18)
-    expect rows[..10] == removals
-    expect rows[11..15] == ["Subtotal ¥4,500", "Tax ¥450", "Total ¥4,950", "Appointment 50 min"]
-  })
+  rows = last_rows(run_on(refill_menu, order).stdout, 18)
+  expect rows[..10] == removals
+  expect rows[11..15] == ["Subtotal ¥4,500", "Tax ¥450", "Total ¥4,950", "Appointment 50 min"]
 }
 
 test "a decoration that's named beside its own kind is refused, with no receipt" with scenarios {
   salon = sample_menu.replace(`["french"]`, `["french"], "kinds": ["painting"]`)
   message = `the set "Office" names "french" in an allowance that already covers any painting`
-  scenarios.run(main, autostart: false, files: [("menu", salon.bytes)], () => {
-    expect run_command("menu -", input: sample_order) == refusal(1, message)
-  })
+  expect run_on(salon, sample_order) == refusal(1, message)
 }
