@@ -32,6 +32,12 @@ test "every section of the menu is checked for a repeated name" {
   expect quote(twice, Order {}) fails :listed_twice(section, name)
 }
 
+test "the first name to come round again is reported, and a decoration ahead of a set" {
+  var twice = salon([plain, plain])
+  twice.decorations += [twice.decorations[3], twice.decorations[0]]
+  expect quote(twice, Order {}) fails :listed_twice(:decoration, "pearl")
+}
+
 test "a set that misspells a decoration is refused" {
   var misspelled = salon([plain])
   misspelled.sets[0].not_with.push("flour")
@@ -101,4 +107,13 @@ test "any other mistake in the menu is reported first, even in a later set" {
   expect quote(salon([unclear, artless]), two_flowers) fails :no_art_allowance("Later")
   without_gel = Menu { ..salon([unclear, refill]), removals: [] }
   expect quote(without_gel, two_flowers) fails :unknown_removal("Later", "gel")
+}
+
+test "an unknown decoration is reported ahead of unmatched art, and that ahead of an unknown removal" {
+  a = SetMenu { ..plain, name: "A", free_removals: ["silk"] }
+  b = SetMenu { ..plain, name: "B", art_nails: 1 }
+  c = SetMenu { ..plain, name: "C", not_with: ["opal"] }
+  expect quote(salon([a, b, c]), Order {}) fails :unknown_in_set("C", "opal")
+  expect quote(salon([a, b]), Order {}) fails :no_art_allowance("B")
+  expect quote(salon([a]), Order {}) fails :unknown_removal("A", "silk")
 }

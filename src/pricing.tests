@@ -1,3 +1,4 @@
+import ./helpers { nude_hand, nude_with, plain, salon, summary }
 import ./menu { Allowance, Decoration, SetMenu, TimeBlock }
 import ./order { Hand, Nail }
 
@@ -55,6 +56,11 @@ test "a set covers both hands, and the rest is charged on top" {
 
   expect priced.bill.design.set?.name == "one color"
   expect priced.subtotal == 4800
+}
+
+test "a free set that includes nothing wins its tie with an empty order" {
+  gift = SetMenu { name: "Gift", price: 0, includes: [] }
+  expect summary(quote(salon([gift]), Order {})) == "Gift: 0, 0 with tax, 0 min"
 }
 
 const full_visit = Order {
@@ -149,6 +155,30 @@ test "a refusal names the care that's missing, among care that isn't" {
 
   order = Order { left: Hand { ..Hand.all(known), middle: odd } }
   expect quote(boutique, order) fails :not_on_menu(section, "silk")
+}
+
+test "of several things that aren't on the menu, the kind of work decides which is named" {
+  menu = Menu { ..salon([]), extra_time: none }
+  var order = Order { left: nude_hand, right: nude_hand, artist: "Ren", extra_minutes: 5 }
+  order.right.little = nude_with(["opal"])
+  order.right.ring.existing = "silk"
+  order.left.index.damage = "chip"
+  order.left.thumb.extension = "long"
+
+  unsound = Menu { ..menu, sets: [SetMenu { ..plain, name: "A", free_removals: ["silk"] }] }
+  expect quote(unsound, order) fails :unknown_removal("A", "silk")
+
+  expect quote(menu, order) fails :not_on_menu(:decoration, "opal")
+  order.right.little = nude_with([])
+  expect quote(menu, order) fails :not_on_menu(:removal, "silk")
+  order.right.ring.existing = none
+  expect quote(menu, order) fails :not_on_menu(:repair, "chip")
+  order.left.index.damage = none
+  expect quote(menu, order) fails :not_on_menu(:extension, "long")
+  order.left.thumb.extension = none
+  expect quote(menu, order) fails :not_on_menu(:artist, "Ren")
+  order.artist = none
+  expect quote(menu, order) fails :no_extra_time
 }
 
 test "the largest prices add up exactly" {
