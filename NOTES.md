@@ -35,7 +35,8 @@ Refusals:
 - A menu's mistakes are reported in this order, whichever sets they're in: a name that's listed twice, a
   set's unknown decoration, art nails that don't match the allowances, a set's unknown removal, and a
   decoration that's named beside its own kind. Of the last sort, the first that's written is reported,
-  with its set and its kind.
+  with its set and its kind. Repeated names are looked for among the decorations, and then the sets,
+  removals, repairs, extensions and artists.
 - What's missing from the menu is reported in this order: a layer, a removal, a repair, an extension,
   the artist, and extra time.
 - An allowance that lists no kinds or decorations is refused.

@@ -116,21 +116,28 @@ pub MenuError is Shown {
 }
 
 // Finds the first thing that would make a price a matter of guessing.
+//
+// If a menu has several mistakes, the order of these checks decides which message the salon sees.
+// NOTES.md gives that order, so don't rearrange them.
 pub fn Menu.mistake(self) -> MenuError? {
   claim (result is none) == @is_sound()
 
-  // The map's size shows whether a name is repeated, which saves a second pass on every quote.
-  kind_of = Map.of(@decorations, entry => (entry.name, entry.kind))
-  if kind_of.size < @decorations.size {
-    return repeated(:decoration, @decorations.map(entry => entry.name))
-  }
+  repeated(:decoration, @decorations, entry => entry.name)
+    else repeated(:set, @sets, entry => entry.name)
+    else repeated(:removal, @removals, entry => entry.name)
+    else repeated(:repair, @repairs, entry => entry.name)
+    else repeated(:extension, @extensions, entry => entry.name)
+    else repeated(:artist, @artists, entry => entry.name)
+    else @mistake_in_sets()
+}
 
-  repeated(:set, @sets.map(entry => entry.name))
-    else repeated(:removal, @removals.map(entry => entry.name))
-    else repeated(:repair, @repairs.map(entry => entry.name))
-    else repeated(:extension, @extensions.map(entry => entry.name))
-    else repeated(:artist, @artists.map(entry => entry.name))
-    else @unknown_in_set()
+// Each check goes through all of the sets before the next begins, and their order matters too.
+fn Menu.mistake_in_sets(self) -> MenuError? {
+  proved require @decorations.all_distinct(entry => entry.name)
+  claim (result is none) == @has_sound_sets()
+
+  kind_of = Map.of(@decorations, entry => (entry.name[..], entry.kind))
+  @unknown_decoration(kind_of)
     else @unmatched_art()
     else @unknown_removal()
     else @covered_by_kind(kind_of)
@@ -143,7 +150,11 @@ pub spec fn Menu.is_sound(self) -> Bool {
     and @repairs.all_distinct(entry => entry.name)
     and @extensions.all_distinct(entry => entry.name)
     and @artists.all_distinct(entry => entry.name)
-    and (every set in @sets { @sells_all_of(set) })
+    and @has_sound_sets()
+}
+
+spec fn Menu.has_sound_sets(self) -> Bool {
+  (every set in @sets { @sells_decorations_of(set) })
     and (every set in @sets { set.has_matching_art() })
     and (every set in @sets { @offers_removals_of(set) })
     and every set in @sets { @keeps_names_and_kinds_apart(set) }
@@ -158,7 +169,7 @@ pub spec fn Menu.sells(self, name: Text) -> Bool {
   any entry in @decorations { entry.name == name }
 }
 
-spec fn Menu.sells_all_of(self, set: SetMenu) -> Bool {
+spec fn Menu.sells_decorations_of(self, set: SetMenu) -> Bool {
   (every name in set.not_with { @sells(name) }) and every allowance in set.includes {
     every name in allowance.decorations { @sells(name) }
   }
@@ -179,12 +190,14 @@ spec fn Menu.keeps_names_and_kinds_apart(self, set: SetMenu) -> Bool {
   }
 }
 
-fn Menu.unknown_in_set(self) -> MenuError? {
-  claim (result is none) == every set in @sets { @sells_all_of(set) }
+// A set names a decoration that isn't on the menu, in an allowance or in `not_with`.
+fn Menu.unknown_decoration(self, kind_of: Map<Str, Kind>) -> MenuError? {
+  proved require every name: Str { kind_of.has(name) == @sells(name) }
+  claim (result is none) == every set in @sets { @sells_decorations_of(set) }
 
   for set in @sets {
     for name in set.includes.flat_map(allowance => allowance.decorations) + set.not_with {
-      if @decoration(name) is none { return :unknown_in_set(set.name, name) }
+      if not kind_of.has(name) { return :unknown_in_set(set.name, name) }
     }
   }
 
@@ -216,9 +229,9 @@ fn Menu.unknown_removal(self) -> MenuError? {
 }
 
 // An allowance that lists both paintings and french could mean any painting, or French only.
-fn Menu.covered_by_kind(self, kind_of: Map<Text, Kind>) -> MenuError? {
+fn Menu.covered_by_kind(self, kind_of: Map<Str, Kind>) -> MenuError? {
   proved require every entry in @decorations { kind_of.get(entry.name) == some(entry.kind) }
-  proved require every set in @sets { @sells_all_of(set) }
+  proved require every set in @sets { @sells_decorations_of(set) }
   claim (result is none) == every set in @sets { @keeps_names_and_kinds_apart(set) }
 
   for set in @sets {
@@ -234,15 +247,17 @@ fn Menu.covered_by_kind(self, kind_of: Map<Text, Kind>) -> MenuError? {
   none
 }
 
-fn repeated(section: Section, names: [Text]) -> MenuError? {
-  claim (result is none) == names.all_distinct(name => name)
+fn repeated<T>(section: Section, entries: [T], name_of: pure fn(T) -> Str) -> MenuError? {
+  claim (result is none) == entries.all_distinct(entry => name_of(entry))
 
-  var seen = Set<Text>()
-  for at, name in names {
-    invariant every other: Text { seen.has(other) == names[..at].has(other) }
+  var seen = Set<Str>()
+  seen.reserve(entries.size)
+  for at, entry in entries {
+    invariant every name: Str {
+      seen.has(name) == entries[..at].any(earlier => name_of(earlier) == name)
+    }
 
-    if seen.has(name) { return :listed_twice(section, name) }
-    seen.add(name)
+    if not seen.add(name_of(entry)) { return :listed_twice(section, name_of(entry)) }
   }
 
   none

@@ -38,6 +38,29 @@ test "the first name to come round again is reported, and a decoration ahead of 
   expect quote(twice, Order {}) fails :listed_twice(:decoration, "pearl")
 }
 
+test "repeated names are reported section by section" {
+  sound = salon([plain])
+  var twice = Menu {
+    ..salon([plain, plain]),
+    removals: sound.removals + sound.removals,
+    repairs: sound.repairs + sound.repairs,
+    extensions: sound.extensions + sound.extensions,
+    artists: sound.artists + sound.artists,
+  }
+
+  expect quote(twice, Order {}) fails :listed_twice(:set, "Plain")
+  twice.sets = [SetMenu { ..plain, not_with: ["opal"] }]
+  expect quote(twice, Order {}) fails :listed_twice(:removal, "gel")
+  twice.removals = sound.removals
+  expect quote(twice, Order {}) fails :listed_twice(:repair, "crack")
+  twice.repairs = sound.repairs
+  expect quote(twice, Order {}) fails :listed_twice(:extension, "tip")
+  twice.extensions = sound.extensions
+  expect quote(twice, Order {}) fails :listed_twice(:artist, "Aoi")
+  twice.artists = sound.artists
+  expect quote(twice, Order {}) fails :unknown_in_set("Plain", "opal")
+}
+
 test "a set that misspells a decoration is refused" {
   var misspelled = salon([plain])
   misspelled.sets[0].not_with.push("flour")
