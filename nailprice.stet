@@ -1,7 +1,9 @@
 // Prices a manicure finger by finger. This is all of the library that another project can use.
 pub module
 
+import ./src/bill
 import ./src/cover
+import ./src/lookup
 import ./src/menu
 import ./src/order
 import ./src/pricing
@@ -33,18 +35,18 @@ pub type Request = order.Request
 
 // What the customer pays, and how each set compared.
 pub type Quote = pricing.Quote
-pub type Bill = pricing.Bill
+pub type Bill = bill.Bill
 pub type Design = sets.Design
 pub type Layer = cover.Layer
-pub type Care = pricing.Care
-pub type ExtraTime = pricing.ExtraTime
+pub type Care = bill.Care
+pub type ExtraTime = bill.ExtraTime
 pub type Offer = sets.Offer
 pub type Outcome = sets.Outcome
 pub type Obstacle = sets.Obstacle
 
 // Why there's no quote.
 pub type MenuError = menu.MenuError
-pub type OrderError = pricing.OrderError
+pub type OrderError = lookup.OrderError
 pub type Section = menu.Section
 
 // Amounts of money and of time.

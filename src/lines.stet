@@ -1,10 +1,10 @@
 // Turns a bill into the lines of its receipt.
 must only panic explicitly
 
+import ./bill { Bill, Care }
 import ./cover { Layer, owed }
 import ./menu { Total }
 import ./order { Finger, NailId, Request, Side, Work }
-import ./pricing { Bill, Care }
 import ./rules
 
 pub type Item =

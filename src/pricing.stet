@@ -1,38 +1,19 @@
 // Prices an order from a menu.
 must only panic explicitly
 
+import ./appointment { minutes_to_book }
 import ./art
-import ./cover { Layer, owed }
-import ./menu { Artist, Menu, Minutes, Period, Section, Service, SetMenu, Total, is_free_with }
-import ./order { Finger, Order, Request, Side }
+import ./bill { Bill, mark_free }
+import ./cover { owed }
+import ./lookup { buy_extra_time, look_up_artist, look_up_care, look_up_layers }
+import ./menu { Menu, Total }
+import ./order { Order }
 import ./rules
 import ./sets {
   Design, Offer, agrees_with, compares, cost, is_allowed, is_cheapest, is_in_turn, net_cost,
-  shows_savings, waived,
+  shows_savings,
 }
-
-// A removal, a repair or an extension on one nail.
-pub data Care {
-  side: Side,
-  finger: Finger,
-  service: Service,
-  is_free: Bool = false,  // It's a removal that comes with the set.
-}
-
-// The whole blocks of time that were bought.
-pub data ExtraTime { minutes: Total = 0, price: Total = 0 }
-  where 0 <= minutes <= 1 << 57 and 0 <= price <= 1 << 119,  // All that Minutes and Yen allow.
-    minutes > 0 or price == 0
-
-// Everything that the customer pays for.
-pub data Bill {
-  design: Design,
-  removals: List<Care>,
-  repairs: List<Care>,
-  extensions: List<Care>,
-  artist: Artist?,
-  extra_time: ExtraTime,
-}
+import ./tax { tax_and_total }
 
 pub data Quote {
   bill: Bill,
@@ -44,18 +25,6 @@ pub data Quote {
 
   // If so, the tax is already in the bill, the offers and the subtotal.
   prices_include_tax: Bool = false,
-}
-
-// The order asks for something that the salon doesn't sell.
-pub type OrderError = not_on_menu(Section, Text) | no_extra_time
-
-pub OrderError is Shown {
-  fn text(self) -> Text {
-    match self {
-      :not_on_menu(section, name) => "the menu has no {section.name} \"{name}\""
-      :no_extra_time => "the menu has no price for extra time"
-    }
-  }
 }
 
 // Fails with a MenuError if the menu contradicts itself, or with an OrderError.
@@ -166,120 +135,6 @@ pub fn quote(menu: Menu, order: Order) -> Quote {
 
   subtotal = bill.subtotal()
   (tax, total) = tax_and_total(subtotal, menu)
-  minutes = whole_slots(menu.base_minutes + bill.minutes(), menu.slot_minutes)
+  minutes = minutes_to_book(bill, menu)
   Quote { bill, offers, subtotal, tax, total, minutes, prices_include_tax: menu.prices_include_tax }
-}
-
-fn mark_free(removals: [Care], chosen: SetMenu?) -> List<Care> {
-  spec services = removals.map(item => item.service)
-  claim result.map(item => item.service) == services
-  claim rules.care_requests(result) == rules.care_requests(removals)
-  claim every item in result { item.is_free == is_free_with(chosen, item.service) }
-  claim rules.owed_for(result)
-    == removals.sum(item => item.service.price) - waived(chosen, services)
-  claim result.sum(item => item.service.minutes) == removals.sum(item => item.service.minutes)
-
-  removals.map(item => Care { ..item, is_free: chosen is some(set) and set.waives(item.service) })
-}
-
-fn Bill.subtotal(self) -> Total {
-  claim 0 <= result <= 1 << 120
-
-  care = care_price(@removals) + care_price(@repairs) + care_price(@extensions)
-  @design.price() + care + (@artist?.surcharge else 0) + @extra_time.price
-}
-
-fn care_price(care: [Care]) -> Total {
-  claim result == rules.owed_for(care)
-  claim 0 <= result <= 1 << 111
-
-  care.sum(item => if item.is_free { 0 } else { i128(item.service.price) })
-}
-
-fn tax_and_total(subtotal: Total, menu: Menu) -> (Total, Total) {
-  require 0 <= subtotal <= 1 << 120
-
-  percent = menu.tax_percent
-  if menu.prices_include_tax { return (subtotal * percent / (100 + percent), subtotal) }
-  tax = subtotal * percent / 100
-  (tax, subtotal + tax)
-}
-
-// A layer or a removal takes just as long when a set pays for it.
-fn Bill.minutes(self) -> Total {
-  care = care_minutes(@removals) + care_minutes(@repairs) + care_minutes(@extensions)
-  @design.layers.sum(layer => i128(layer.decoration.minutes)) + care + @extra_time.minutes
-}
-
-fn care_minutes(care: [Care]) -> Total {
-  claim 0 <= result <= 1 << 111
-
-  care.sum(item => i128(item.service.minutes))
-}
-
-fn whole_slots(minutes: Total, slot: Period) -> Total { (minutes + slot - 1) / slot * slot }
-
-fn look_up_layers(menu: Menu, requests: [Request]) -> List<Layer> {
-  claim succeeds == every request in requests { menu.sells(request.name) }
-  claim if succeeds {
-    rules.requests_for(result) == requests and rules.are_from_menu(result, menu)
-  }
-
-  claim if succeeds {
-    every layer in result { layer.covered_by is none }
-  }
-
-  var layers = List<Layer>()
-  for request in requests {
-    decoration =
-      menu.decoration(request.name) else fail OrderError.not_on_menu(:decoration, request.name)
-    layers.push(Layer { side: request.side, finger: request.finger, decoration })
-  }
-
-  layers
-}
-
-fn look_up_care(section: Section, services: [Service], requests: [Request]) -> List<Care> {
-  spec names = requests.map(request => request.name)
-  claim succeeds == rules.offers_all(services, names)
-  claim if succeeds {
-    rules.care_requests(result) == requests and every item in result { services.has(item.service) }
-  }
-
-  claim if succeeds {
-    result.map(item => item.service) == rules.services_named(services, names)
-      and every item in result { not item.is_free }
-  }
-
-  claim if succeeds {
-    result.sum(item => item.service.price) == rules.price_of(services, names)
-      and rules.owed_for(result) == rules.price_of(services, names)
-  }
-
-  claim if succeeds {
-    result.sum(item => item.service.minutes) == rules.minutes_of(services, names)
-  }
-
-  var care = List<Care>()
-  for request in requests {
-    service = services.first_where(entry => entry.name == request.name)
-      else fail OrderError.not_on_menu(section, request.name)
-    care.push(Care { side: request.side, finger: request.finger, service })
-  }
-
-  care
-}
-
-fn look_up_artist(menu: Menu, requested: Text?) -> Artist? {
-  name = try requested
-  artist = menu.artists.first_where(entry => entry.name == name)
-    else fail OrderError.not_on_menu(:artist, name)
-  artist
-}
-
-fn buy_extra_time(menu: Menu, wanted: Minutes) -> ExtraTime {
-  if wanted == 0 { return ExtraTime {} }
-  block = menu.extra_time else fail OrderError.no_extra_time
-  count = i128(wanted.ceil_div(block.minutes))
-  ExtraTime { minutes: count * block.minutes, price: count * block.price }
 }

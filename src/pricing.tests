@@ -1,5 +1,5 @@
 import ./helpers { nude_hand, nude_with, plain, salon, summary }
-import ./menu { Allowance, Decoration, SetMenu, TimeBlock }
+import ./menu { Allowance, Artist, Decoration, Section, Service, SetMenu, TimeBlock }
 import ./order { Hand, Nail }
 
 // No two of its prices are the same, so that a sum shows what was charged.

@@ -1,9 +1,9 @@
 // The terms in which `pricing.quote` makes its promises. They're worked out from the menu and the
 // order alone, and none of this is built into the program.
+import ./bill { Bill, Care }
 import ./cover { Layer, fits }
 import ./menu { Allowance, Kind, Menu, Service, SetMenu, is_free_with }
 import ./order { Finger, Order, Request, Side, Work, names_at }
-import ./pricing { Bill, Care }
 import ./sets { Design, cost }
 
 pub spec fn sells_everything(menu: Menu, order: Order) -> Bool {

@@ -1,0 +1,56 @@
+// What a customer is billed for, and what it adds up to.
+must only panic explicitly
+
+import ./menu { Artist, Service, SetMenu, Total, is_free_with }
+import ./order { Finger, Side }
+import ./rules
+import ./sets { Design, waived }
+
+// A removal, a repair or an extension on one nail.
+pub data Care {
+  side: Side,
+  finger: Finger,
+  service: Service,
+  is_free: Bool = false,  // It's a removal that comes with the set.
+}
+
+// The whole blocks of time that were bought.
+pub data ExtraTime { minutes: Total = 0, price: Total = 0 }
+  where 0 <= minutes <= 1 << 57 and 0 <= price <= 1 << 119,  // All that Minutes and Yen allow.
+    minutes > 0 or price == 0
+
+// Everything that the customer pays for.
+pub data Bill {
+  design: Design,
+  removals: List<Care>,
+  repairs: List<Care>,
+  extensions: List<Care>,
+  artist: Artist?,
+  extra_time: ExtraTime,
+}
+
+internal fn Bill.subtotal(self) -> Total {
+  claim 0 <= result <= 1 << 120
+
+  care = care_price(@removals) + care_price(@repairs) + care_price(@extensions)
+  @design.price() + care + (@artist?.surcharge else 0) + @extra_time.price
+}
+
+fn care_price(care: [Care]) -> Total {
+  claim result == rules.owed_for(care)
+  claim 0 <= result <= 1 << 111
+
+  care.sum(item => if item.is_free { 0 } else { i128(item.service.price) })
+}
+
+pub fn mark_free(removals: [Care], chosen: SetMenu?) -> List<Care> {
+  spec services = removals.map(item => item.service)
+  claim result.map(item => item.service) == services
+  claim rules.care_requests(result) == rules.care_requests(removals)
+  claim every item in result { item.is_free == is_free_with(chosen, item.service) }
+  claim rules.owed_for(result)
+    == removals.sum(item => item.service.price) - waived(chosen, services)
+  claim result.sum(item => item.service.minutes) == removals.sum(item => item.service.minutes)
+
+  removals.map(item => Care { ..item, is_free: chosen is some(set) and set.waives(item.service) })
+}

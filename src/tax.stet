@@ -1,0 +1,13 @@
+// Works out the tax once, on the whole bill. A fraction of a yen is dropped.
+must only panic explicitly
+
+import ./menu { Menu, Total }
+
+pub fn tax_and_total(subtotal: Total, menu: Menu) -> (Total, Total) {
+  require 0 <= subtotal <= 1 << 120
+
+  percent = menu.tax_percent
+  if menu.prices_include_tax { return (subtotal * percent / (100 + percent), subtotal) }
+  tax = subtotal * percent / 100
+  (tax, subtotal + tax)
+}
