@@ -3,8 +3,8 @@ must only panic explicitly
 
 import ./menu { Artist, Service, SetMenu, Total, is_free_with }
 import ./order { Finger, Side }
-import ./rules
-import ./sets { Design, waived }
+import ./promises
+import ./sets { Design, cost, waived }
 
 // A removal, a repair or an extension on one nail.
 pub data Care {
@@ -37,7 +37,7 @@ internal fn Bill.subtotal(self) -> Total {
 }
 
 fn care_price(care: [Care]) -> Total {
-  claim result == rules.owed_for(care)
+  claim result == owed_for(care)
   claim 0 <= result <= 1 << 111
 
   care.sum(item => if item.is_free { 0 } else { i128(item.service.price) })
@@ -46,11 +46,23 @@ fn care_price(care: [Care]) -> Total {
 pub fn mark_free(removals: [Care], chosen: SetMenu?) -> List<Care> {
   spec services = removals.map(item => item.service)
   claim result.map(item => item.service) == services
-  claim rules.care_requests(result) == rules.care_requests(removals)
+  claim promises.care_requests(result) == promises.care_requests(removals)
   claim every item in result { item.is_free == is_free_with(chosen, item.service) }
-  claim rules.owed_for(result)
-    == removals.sum(item => item.service.price) - waived(chosen, services)
+  claim owed_for(result) == removals.sum(item => item.service.price) - waived(chosen, services)
   claim result.sum(item => item.service.minutes) == removals.sum(item => item.service.minutes)
 
   removals.map(item => Care { ..item, is_free: chosen is some(set) and set.waives(item.service) })
+}
+
+// What's on a bill, added up.
+pub spec fn sum_of(bill: Bill) -> Int {
+  cost(bill.design)
+    + owed_for(bill.removals + bill.repairs + bill.extensions)
+    + bill.extra_time.price
+    + (bill.artist?.surcharge else 0)
+}
+
+// What's free costs nothing, and anything else costs its price, once.
+pub spec fn owed_for(care: [Care]) -> Int {
+  care.sum(item => if item.is_free { 0 } else { item.service.price })
 }

@@ -1,11 +1,10 @@
 // Turns a bill into the lines of its receipt.
 must only panic explicitly
 
-import ./bill { Bill, Care }
+import ./bill { Bill, Care, owed_for, sum_of }
 import ./cover { Layer, owed }
 import ./menu { Total }
 import ./order { Finger, NailId, Request, Side, Work }
-import ./rules
 
 pub type Item =
   | set(Text)
@@ -34,7 +33,7 @@ const topics: List<Topic> = [
 ]
 
 pub fn itemize(bill: Bill) -> List<Line> {
-  claim charged(result) == rules.sum_of(bill)  // That's a quote's subtotal.
+  claim charged(result) == sum_of(bill)  // That's a quote's subtotal.
   claim every topic: Topic { shows(about(result, topic), bill, topic) }
 
   var lines = List<Line>()
@@ -95,7 +94,7 @@ fn layer_lines(layers: [Layer]) -> List<Line> {
 }
 
 fn care_lines(work: Work, care: [Care]) -> List<Line> {
-  claim charged(result) == rules.owed_for(care) and shows_care(result, care)
+  claim charged(result) == owed_for(care) and shows_care(result, care)
 
   care.map(item => Line {
     item: :nail(work, Request { side: item.side, finger: item.finger, name: item.service.name }),
@@ -189,9 +188,9 @@ spec fn share(bill: Bill, topic: Topic) -> Int {
     :set => bill.design.set?.price else 0
     :art_nails => 0
     :nail(:layers) => owed(bill.design.layers)
-    :nail(:removal) => rules.owed_for(bill.removals)
-    :nail(:repair) => rules.owed_for(bill.repairs)
-    :nail(:extension) => rules.owed_for(bill.extensions)
+    :nail(:removal) => owed_for(bill.removals)
+    :nail(:repair) => owed_for(bill.repairs)
+    :nail(:extension) => owed_for(bill.extensions)
     :extra_time => bill.extra_time.price
     :artist => bill.artist?.surcharge else 0
   }

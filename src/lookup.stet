@@ -1,10 +1,11 @@
 // Finds each thing that an order asks for on the menu, or refuses the order.
 must only panic explicitly
 
-import ./bill { Care, ExtraTime }
+import ./bill { Care, ExtraTime, owed_for }
 import ./cover { Layer }
 import ./menu { Artist, Menu, Minutes, Section, Service }
 import ./order { Request }
+import ./promises
 import ./rules
 
 // The order asks for something that the salon doesn't sell.
@@ -22,7 +23,7 @@ pub OrderError is Shown {
 pub fn look_up_layers(menu: Menu, requests: [Request]) -> List<Layer> {
   claim succeeds == every request in requests { menu.sells(request.name) }
   claim if succeeds {
-    rules.requests_for(result) == requests and rules.are_from_menu(result, menu)
+    promises.requests_for(result) == requests and promises.are_from_menu(result, menu)
   }
 
   claim if succeeds {
@@ -43,7 +44,8 @@ pub fn look_up_care(section: Section, services: [Service], requests: [Request]) 
   spec names = requests.map(request => request.name)
   claim succeeds == rules.offers_all(services, names)
   claim if succeeds {
-    rules.care_requests(result) == requests and every item in result { services.has(item.service) }
+    promises.care_requests(result) == requests
+      and every item in result { services.has(item.service) }
   }
 
   claim if succeeds {
@@ -53,7 +55,7 @@ pub fn look_up_care(section: Section, services: [Service], requests: [Request]) 
 
   claim if succeeds {
     result.sum(item => item.service.price) == rules.price_of(services, names)
-      and rules.owed_for(result) == rules.price_of(services, names)
+      and owed_for(result) == rules.price_of(services, names)
   }
 
   claim if succeeds {

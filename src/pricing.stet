@@ -3,11 +3,12 @@ must only panic explicitly
 
 import ./appointment { minutes_to_book }
 import ./art
-import ./bill { Bill, mark_free }
+import ./bill { Bill, mark_free, sum_of }
 import ./cover { owed }
 import ./lookup { buy_extra_time, look_up_artist, look_up_care, look_up_layers }
 import ./menu { Menu, Total }
 import ./order { Order }
+import ./promises
 import ./rules
 import ./sets {
   Design, Offer, agrees_with, compares, cost, is_allowed, is_cheapest, is_in_turn, net_cost,
@@ -34,12 +35,12 @@ pub fn quote(menu: Menu, order: Order) -> Quote {
   claim terminates
   claim succeeds == (menu.is_sound() and rules.sells_everything(menu, order))
   claim if succeeds {
-    rules.lists_every_layer(result.bill.design.layers, menu, order)
+    promises.lists_every_layer(result.bill.design.layers, menu, order)
   }
 
-  claim if succeeds { rules.lists_every_extra(result.bill, menu, order) }
-  claim if succeeds { rules.frees_named_removals(result.bill) }
-  claim if succeeds { result.subtotal == rules.sum_of(result.bill) }
+  claim if succeeds { promises.lists_every_extra(result.bill, menu, order) }
+  claim if succeeds { promises.frees_named_removals(result.bill) }
+  claim if succeeds { result.subtotal == sum_of(result.bill) }
   claim if succeeds { is_allowed(result.bill.design, menu.sets, order.first_visit) }
   claim if succeeds {
     is_cheapest(result.bill.design, menu.sets, to_remove, order.first_visit)
@@ -68,7 +69,7 @@ pub fn quote(menu: Menu, order: Order) -> Quote {
   }
 
   claim if succeeds { result.prices_include_tax == menu.prices_include_tax }
-  claim if succeeds { rules.is_booked_for(result.minutes, menu, order) }
+  claim if succeeds { promises.is_booked_for(result.minutes, menu, order) }
 
   // Whatever the sets say, the salon never pays the customer, and a set never costs extra.
   claim if succeeds {
@@ -88,10 +89,10 @@ pub fn quote(menu: Menu, order: Order) -> Quote {
   // An allowance that names one painting never gives away another that it doesn't name, and the
   // same goes for colors and stones.
   claim if succeeds and result.bill.design.set is some(set) {
-    rules.keeps_to_names(result.bill.design.layers, set.includes, menu)
+    promises.keeps_to_names(result.bill.design.layers, set.includes, menu)
   } by {
     if result.bill.design.set is some(chosen) {
-      rules.sound_menu_keeps_to_names(result.bill.design, chosen, menu)
+      promises.sound_menu_keeps_to_names(result.bill.design, chosen, menu)
     }
   }
 
@@ -113,8 +114,8 @@ pub fn quote(menu: Menu, order: Order) -> Quote {
   removals = look_up_care(:removal, menu.removals, order.requests(:removal))
   services = removals.map(item => item.service)
   (design, offers) = sets.choose(menu.sets, layers, services, order.first_visit)
-  prove rules.requests_for(design.layers) == rules.requests_for(layers)
-  prove rules.lists_every_layer(design.layers, menu, order)
+  prove promises.requests_for(design.layers) == promises.requests_for(layers)
+  prove promises.lists_every_layer(design.layers, menu, order)
   prove design.layers.sum(layer => layer.decoration.minutes)
       == order.wanted(:layers).sum(name => menu.decoration(name)?.minutes else 0) by {
     sum_same(

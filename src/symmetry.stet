@@ -4,9 +4,8 @@ import ./cover { Layer, drawn, drawn_on, fits, is_within, owed, same_decorations
 import ./menu { Allowance, Menu }
 import ./order { NailId, Order, Side, are_in_order, names_at }
 import ./pricing { quote }
-import ./rules {
-  are_from_menu, lists_every_layer, minutes_of_work, price_of_extras, removals_of, requests_for,
-}
+import ./promises { are_from_menu, lists_every_layer, requests_for }
+import ./rules { minutes_of_work, price_of_extras, removals_of }
 import ./sets {
   Design, eligibility_ignores_fingers, is_allowed, is_bill_for, is_cheapest, net_cost, waived,
 }
