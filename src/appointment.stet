@@ -17,4 +17,8 @@ fn care_minutes(care: [Care]) -> Total {
   care.sum(item => i128(item.service.minutes))
 }
 
-fn whole_slots(minutes: Total, slot: Period) -> Total { (minutes + slot - 1) / slot * slot }
+fn whole_slots(minutes: Total, slot: Period) -> Total {
+  claim if minutes >= 0 { minutes <= result < minutes + slot and result % slot == 0 }
+
+  (minutes + slot - 1) / slot * slot
+}
