@@ -2,6 +2,7 @@
 must only panic explicitly
 
 import ./bill { Bill, Care }
+import ./bounds { max_sum }
 import ./menu { Menu, Period, Total }
 
 // A layer or a removal takes just as long when a set pays for it.
@@ -12,7 +13,7 @@ pub fn minutes_to_book(bill: Bill, menu: Menu) -> Total {
 }
 
 fn care_minutes(care: [Care]) -> Total {
-  claim 0 <= result <= 1 << 111
+  claim 0 <= result <= max_sum
 
   care.sum(item => i128(item.service.minutes))
 }

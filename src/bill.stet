@@ -1,6 +1,7 @@
 // What a customer is billed for, and what it adds up to.
 must only panic explicitly
 
+import ./bounds { max_extra_minutes, max_extra_price, max_subtotal, max_sum }
 import ./menu { Artist, Service, SetMenu, Total, is_free_with }
 import ./order { Finger, Side }
 import ./promises
@@ -16,7 +17,7 @@ pub data Care {
 
 // The whole blocks of time that were bought.
 pub data ExtraTime { minutes: Total = 0, price: Total = 0 }
-  where 0 <= minutes <= 1 << 57 and 0 <= price <= 1 << 119,  // All that Minutes and Yen allow.
+  where 0 <= minutes <= max_extra_minutes and 0 <= price <= max_extra_price,
     minutes > 0 or price == 0
 
 // Everything that the customer pays for.
@@ -30,7 +31,7 @@ pub data Bill {
 }
 
 internal fn Bill.subtotal(self) -> Total {
-  claim 0 <= result <= 1 << 120
+  claim 0 <= result <= max_subtotal
 
   care = care_price(@removals) + care_price(@repairs) + care_price(@extensions)
   @design.price() + care + (@artist?.surcharge else 0) + @extra_time.price
@@ -38,7 +39,7 @@ internal fn Bill.subtotal(self) -> Total {
 
 fn care_price(care: [Care]) -> Total {
   claim result == owed_for(care)
-  claim 0 <= result <= 1 << 111
+  claim 0 <= result <= max_sum
 
   care.sum(item => if item.is_free { 0 } else { i128(item.service.price) })
 }

@@ -1,6 +1,7 @@
 // Puts a design and a set's allowances into the search's terms, and reads its answer back.
 part proofs/chart
 
+import ./bounds { max_items }
 import ./cover {
   Layer, are_alike, counts_by_nail, drawn, drawn_on, fits, is_covered_in_turn, is_left_out,
   is_within, loses_a_better_layer, owed, same_layers, uncovered,

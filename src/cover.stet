@@ -2,6 +2,7 @@
 //
 // Allowances may overlap, so giving each layer the first one that fits can waste money. With "any
 // one painting" and "one flower", the flower has to leave the first for the French tip.
+import ./bounds { max_sum }
 import ./menu { Allowance, Decoration, Total, Yen }
 import ./order { Finger, NailId, Side }
 
@@ -20,7 +21,7 @@ pub fn Layer.charge(self) -> Yen {
 
 pub fn total_charge(layers: [Layer]) -> Total {
   claim result == owed(layers)
-  claim 0 <= result <= 1 << 111
+  claim 0 <= result <= max_sum
 
   layers.sum(layer => i128(layer.charge()))
 }

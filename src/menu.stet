@@ -7,7 +7,8 @@ pub type NailCount = Int where 0 <= it <= 10
 pub type Minutes = Size
 pub type Period = Minutes where 1 <= it
 
-// A sum of prices or of minutes. It's wide enough that no menu or order can overflow it.
+// A sum of prices or of minutes. It's wide enough that no menu or order can overflow it, as
+// bounds.stet explains.
 pub type Total = i128
 
 pub type Kind = color | painting | stone

@@ -2,6 +2,7 @@
 must only panic explicitly
 
 import ./art { best_art, is_choice_of, is_first_choice, is_use_of }
+import ./bounds { max_sum }
 import ./cover {
   Layer, are_alike, fits, is_covered_in_turn, likeness_ignores_cover, owed, same_decorations,
   same_layers, total_charge,
@@ -191,7 +192,7 @@ fn color_count(layers: [Layer]) -> Size {
 
 fn saving_on(removals: [Service], set: SetMenu) -> Total {
   claim result == waived(set, removals)
-  claim 0 <= result <= 1 << 111
+  claim 0 <= result <= max_sum
 
   removals.sum(removal => if set.waives(removal) { i128(removal.price) } else { 0 })
 }

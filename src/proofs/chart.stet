@@ -164,7 +164,7 @@ proof fn rival_can_be_seated(
   room: [Quota],
   art_nails: [NailId],
 ) {
-  require chart.are_quotas(room, art_nails, chart.allowances.size), room.size <= 1 << 48
+  require chart.are_quotas(room, art_nails, chart.allowances.size), room.size <= max_items
   require every layer in rival { chart.decorations.has(layer.decoration) }
   require fits(rival, chart.allowances, art_nails)
   require seats == rival.map(layer => chart.seat_of(layer, room))
@@ -185,8 +185,8 @@ proof fn cover_is_cheapest(
   art_nails: [NailId],
 ) {
   require chart.are_quotas(room, art_nails, chart.allowances.size),
-    room.size <= 1 << 48,
-    rival.size <= 1 << 48
+    room.size <= max_items,
+    rival.size <= max_items
   require chart.matches(layers, seats, room), pieces_of(seats) == chart.pieces
   require quotas.is_cheapest(seats, room)
   require are_alike(rival, chart.layers, chart.allowances), fits(rival, chart.allowances, art_nails)
@@ -230,7 +230,7 @@ proof fn cover_is_in_turn(
   room: [Quota],
   art_nails: [NailId],
 ) {
-  require chart.are_quotas(room, art_nails, chart.allowances.size), room.size <= 1 << 48
+  require chart.are_quotas(room, art_nails, chart.allowances.size), room.size <= max_items
   require same_layers(layers, chart.layers), chart.matches(layers, seats, room)
   require quotas.is_seated_in_turn(seats, room)
   claim is_covered_in_turn(layers, chart.allowances, art_nails)
