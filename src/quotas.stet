@@ -5,7 +5,7 @@ import ./menu { Yen }
 import ./order { NailId }
 import ./search { outranks, run_search }
 import ./seating { seated }
-import ./ties
+import ./proofs/ties
 
 // All that matters to a set about one layer.
 pub data Piece {

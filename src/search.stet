@@ -2,7 +2,7 @@
 part proofs/search
 
 import ./quotas { Piece, Quota }
-import ./seating { Seating, is_at, seated }
+import ./seating { Seating, seated }
 
 // A cover under construction.
 pub data Search {

@@ -3,13 +3,13 @@
 // Take a charged layer, and the quotas that had turned a layer away by its turn. They're full
 // of layers that outrank it, and neither it nor those can go anywhere else. So one has to be left
 // out.
-import ./certificate { no_rival_pays_more_rent, rent, total_rent }
-import ./menu { Yen }
-import ./quotas {
+import ../certificate { no_rival_pays_more_rent, rent, total_rent }
+import ../menu { Yen }
+import ../quotas {
   Seat, drawn, fits, is_left_out, is_seated_in_turn, loses_a_better_layer, pieces_of,
 }
-import ./search { Search, outranks }
-import ./seating { seated }
+import ../search { Search, outranks }
+import ../seating { seated }
 
 pub spec fn is_cover_of(search: Search, seats: [Seat]) -> Bool {
   search.is_finished()

@@ -1,14 +1,11 @@
 // The proof that it doesn't matter which hand is which. The program doesn't call this.
-import ./art { is_choice_of }
-import ./cover { Layer, drawn, drawn_on, fits, is_within, owed, same_decorations, uncovered }
-import ./menu { Allowance, Menu }
-import ./order { NailId, Order, Side, are_in_order, names_at }
-import ./pricing { quote }
-import ./promises { are_from_menu, lists_every_layer, requests_for }
-import ./rules { minutes_of_work, price_of_extras, removals_of }
-import ./sets {
-  Design, eligibility_ignores_fingers, is_allowed, is_bill_for, is_cheapest, net_cost, waived,
-}
+import ../cover { Layer, fits, is_within, owed, same_decorations, uncovered }
+import ../menu { Allowance, Menu }
+import ../order { NailId, Order, Side, are_in_order, names_at }
+import ../pricing { quote }
+import ../promises { are_from_menu, lists_every_layer, requests_for }
+import ../rules { minutes_of_work, price_of_extras, removals_of }
+import ../sets { Design, eligibility_ignores_fingers, is_allowed, is_cheapest, net_cost, waived }
 
 // Either both ways round are refused, or both have the same price, tax and length.
 pub fn swapping_hands_changes_nothing(menu: Menu, order: Order) -> Bool {

@@ -1,5 +1,6 @@
+// Which layers `Chart.best_cover` covers, which tries the search behind it too.
 import random
-import ./chart { Chart }
+import ./cover { total_charge }
 import ./helpers { layer_of }
 import ./menu { Kind }
 
