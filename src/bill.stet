@@ -38,7 +38,7 @@ internal fn Bill.subtotal(self) -> Total {
 }
 
 fn care_price(care: [Care]) -> Total {
-  claim result == owed_for(care)
+  claim result == owed_for_care(care)
   claim 0 <= result <= max_sum
 
   care.sum(item => if item.is_free { 0 } else { i128(item.service.price) })
@@ -49,7 +49,7 @@ pub fn mark_free(removals: [Care], chosen: SetMenu?) -> List<Care> {
   claim result.map(item => item.service) == services
   claim promises.care_requests(result) == promises.care_requests(removals)
   claim every item in result { item.is_free == is_free_with(chosen, item.service) }
-  claim owed_for(result) == removals.sum(item => item.service.price) - waived(chosen, services)
+  claim owed_for_care(result) == removals.sum(item => item.service.price) - waived(chosen, services)
   claim result.sum(item => item.service.minutes) == removals.sum(item => item.service.minutes)
 
   removals.map(item => Care { ..item, is_free: chosen is some(set) and set.waives(item.service) })
@@ -58,12 +58,12 @@ pub fn mark_free(removals: [Care], chosen: SetMenu?) -> List<Care> {
 // What's on a bill, added up.
 pub spec fn sum_of(bill: Bill) -> Int {
   cost(bill.design)
-    + owed_for(bill.removals + bill.repairs + bill.extensions)
+    + owed_for_care(bill.removals + bill.repairs + bill.extensions)
     + bill.extra_time.price
     + (bill.artist?.surcharge else 0)
 }
 
 // What's free costs nothing, and anything else costs its price, once.
-pub spec fn owed_for(care: [Care]) -> Int {
+pub spec fn owed_for_care(care: [Care]) -> Int {
   care.sum(item => if item.is_free { 0 } else { item.service.price })
 }

@@ -5,14 +5,16 @@
 // cover can have a lower bill plus rent, or pay more rent. So none has a lower bill. (The rates are
 // the dual solution of the assignment problem.)
 import ./menu { Yen }
-import ./quotas { Piece, Quota, Seat, drawn, fits, owed, same_pieces }
+import ./quotas { Piece, Quota, Seat, seats_taken, seats_fit, owed_for_seats, same_pieces }
 
 pub fn shows_cheapest(seats: [Seat], quotas: [Quota], rates: [Yen]) -> Bool {
   claim never panics
   claim if is_in_balance(seats, quotas, rates) { result }
-  claim if result { fits(seats, quotas) }
+  claim if result { seats_fit(seats, quotas) }
   claim every rival: List<Seat> {
-    if result and same_pieces(rival, seats) and fits(rival, quotas) { owed(seats) <= owed(rival) }
+    if result and same_pieces(rival, seats) and seats_fit(rival, quotas) {
+      owed_for_seats(seats) <= owed_for_seats(rival)
+    }
   } by {
     no_rival_is_cheaper(seats, rival, quotas, rates)
   }
@@ -98,15 +100,15 @@ spec fn is_settled(seat: Seat, quotas: [Quota], rates: [Yen]) -> Bool {
 }
 
 spec fn is_used_well(seats: [Seat], at: Int, quota: Quota, rate: Yen) -> Bool {
-  drawn(seats, at) <= quota.count and (rate == 0 or drawn(seats, at) == quota.count)
+  seats_taken(seats, at) <= quota.count and (rate == 0 or seats_taken(seats, at) == quota.count)
 }
 
 proof fn no_rival_is_cheaper(seats: [Seat], rival: [Seat], quotas: [Quota], rates: [Yen]) {
   require rates.size == quotas.size
   require every seat in seats { is_settled(seat, quotas, rates) }
   require every at in 0..quotas.size { is_used_well(seats, at, quotas[at], rates[at]) }
-  require same_pieces(rival, seats), fits(rival, quotas)
-  claim owed(seats) <= owed(rival)
+  require same_pieces(rival, seats), seats_fit(rival, quotas)
+  claim owed_for_seats(seats) <= owed_for_seats(rival)
 
   permutation_sum(
     rival.map(seat => seat.piece),
@@ -130,7 +132,7 @@ proof fn no_rival_is_cheaper(seats: [Seat], rival: [Seat], quotas: [Quota], rate
 
 proof fn outlay_is_bill_plus_rent(seats: [Seat], rates: [Yen]) {
   claim seats.sum(seat => outlay_of(seat, rates))
-    == owed(seats) + total_rent(seats, rates, rates.size)
+    == owed_for_seats(seats) + total_rent(seats, rates, rates.size)
 
   if seats.size > 0 { outlay_is_bill_plus_rent(seats[..seats.size - 1], rates) }
 }
@@ -144,7 +146,7 @@ pub proof fn no_rival_pays_more_rent(
 ) {
   require 0 <= count <= rates.size, rates.size == quotas.size
   require every at in 0..quotas.size { is_used_well(seats, at, quotas[at], rates[at]) }
-  require fits(rival, quotas)
+  require seats_fit(rival, quotas)
   claim total_rent(rival, rates, count) <= total_rent(seats, rates, count)
 
   if count > 0 {
@@ -157,7 +159,7 @@ pub proof fn no_rival_pays_more_rent(
 proof fn rent_of_one_quota(seats: [Seat], rates: [Yen], at: Int) {
   require 0 <= at < rates.size
   claim total_rent(seats, rates, at + 1)
-    == total_rent(seats, rates, at) + rates[at] * drawn(seats, at)
+    == total_rent(seats, rates, at) + rates[at] * seats_taken(seats, at)
 
   if seats.size > 0 { rent_of_one_quota(seats[..seats.size - 1], rates, at) }
 }

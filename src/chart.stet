@@ -8,7 +8,10 @@ import ./cover {
 }
 import ./menu { Allowance, Decoration, Per }
 import ./order { NailId, all_nails, are_in_order }
-import ./quotas { Piece, Quota, Seat, pieces_of, solve }
+import ./quotas {
+  Piece, Quota, Seat, is_cheapest_seating, is_left_unseated, is_seated_in_turn, owed_for_seats,
+  pieces_of, seats_fit, seats_taken, solve, unseats_a_better_piece,
+}
 
 // Names are compared once, as the chart is made, and not for each choice of art nails.
 pub type Chart {
@@ -64,47 +67,47 @@ pub fn Chart.best_cover(self, art_nails: [NailId]) -> List<Layer> {
     }
   }
 
-  room = @quotas(art_nails)
-  seats = solve(@pieces, room)
-  covered = @read_back(seats, room)
-  proof cover_fits(self, covered, seats, room, art_nails)
-  proof cover_is_in_turn(self, covered, seats, room, art_nails)
+  quotas = @quotas_for(art_nails)
+  seats = solve(@pieces, quotas)
+  covered = @read_back(seats, quotas)
+  proof cover_fits(self, covered, seats, quotas, art_nails)
+  proof cover_is_in_turn(self, covered, seats, quotas, art_nails)
   prove every rival: List<Layer> {
     if are_alike(rival, @layers, @allowances) and fits(rival, @allowances, art_nails) {
       owed(covered) <= owed(rival)
     }
   } by {
-    cover_is_cheapest(self, covered, rival, seats, room, art_nails)
+    cover_is_cheapest(self, covered, rival, seats, quotas, art_nails)
   }
 
   covered
 }
 
-fn Chart.read_back(self, seats: [Seat], room: [Quota]) -> List<Layer> {
-  proved require pieces_of(seats) == @pieces and quotas.fits(seats, room)
+fn Chart.read_back(self, seats: [Seat], quotas: [Quota]) -> List<Layer> {
+  proved require pieces_of(seats) == @pieces and seats_fit(seats, quotas)
   claim never panics
-  claim same_layers(result, @layers) and @matches(result, seats, room)
+  claim same_layers(result, @layers) and @matches(result, seats, quotas)
 
   List.filled_by(@layers.size, at => Layer {
     ..@layers[at],
-    covered_by: seats[at].home.map(home => room[home].allowance),
+    covered_by: seats[at].home.map(home => quotas[home].allowance),
   })
 }
 
-fn Chart.quotas(self, art_nails: [NailId]) -> List<Quota> {
+fn Chart.quotas_for(self, art_nails: [NailId]) -> List<Quota> {
   proved require are_in_order(art_nails)
   claim never panics
   claim @are_quotas(result, art_nails, @allowances.size)
 
-  var room = List<Quota>()
+  var quotas = List<Quota>()
   for at, allowance in @allowances {
-    invariant @are_quotas(room, art_nails, at)
+    invariant @are_quotas(quotas, art_nails, at)
 
-    room += reach(allowance.per, art_nails)
+    quotas += reach(allowance.per, art_nails)
       .map(nail => Quota { allowance: at, nail, count: allowance.count, takes: @takes[at] })
   }
 
-  room
+  quotas
 }
 
 // The nail of each of an allowance's quotas.

@@ -1,7 +1,7 @@
 // Turns a bill into the lines of its receipt.
 must only panic explicitly
 
-import ./bill { Bill, Care, owed_for, sum_of }
+import ./bill { Bill, Care, owed_for_care, sum_of }
 import ./cover { Layer, owed }
 import ./menu { Total }
 import ./order { Finger, NailId, Request, Side, Work }
@@ -94,7 +94,7 @@ fn layer_lines(layers: [Layer]) -> List<Line> {
 }
 
 fn care_lines(work: Work, care: [Care]) -> List<Line> {
-  claim charged(result) == owed_for(care) and shows_care(result, care)
+  claim charged(result) == owed_for_care(care) and shows_care(result, care)
 
   care.map(item => Line {
     item: :nail(work, Request { side: item.side, finger: item.finger, name: item.service.name }),
@@ -188,9 +188,9 @@ spec fn share(bill: Bill, topic: Topic) -> Int {
     :set => bill.design.set?.price else 0
     :art_nails => 0
     :nail(:layers) => owed(bill.design.layers)
-    :nail(:removal) => owed_for(bill.removals)
-    :nail(:repair) => owed_for(bill.repairs)
-    :nail(:extension) => owed_for(bill.extensions)
+    :nail(:removal) => owed_for_care(bill.removals)
+    :nail(:repair) => owed_for_care(bill.repairs)
+    :nail(:extension) => owed_for_care(bill.extensions)
     :extra_time => bill.extra_time.price
     :artist => bill.artist?.surcharge else 0
   }

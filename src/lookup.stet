@@ -1,7 +1,7 @@
 // Finds each thing that an order asks for on the menu, or refuses the order.
 must only panic explicitly
 
-import ./bill { Care, ExtraTime, owed_for }
+import ./bill { Care, ExtraTime, owed_for_care }
 import ./cover { Layer }
 import ./menu { Artist, Menu, Minutes, Section, Service }
 import ./order { Request }
@@ -55,7 +55,7 @@ pub fn look_up_care(section: Section, services: [Service], requests: [Request]) 
 
   claim if succeeds {
     result.sum(item => item.service.price) == rules.price_of(services, names)
-      and owed_for(result) == rules.price_of(services, names)
+      and owed_for_care(result) == rules.price_of(services, names)
   }
 
   claim if succeeds {

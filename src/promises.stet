@@ -9,7 +9,8 @@ import ./order { Finger, Order, Request, Side, Work, names_at }
 import ./pricing { Quote }
 import ./rules { blocks, list_price, minutes_of_work, price_of_extras, removals_of }
 import ./sets {
-  Design, agrees_with, compares, cost, is_allowed, is_cheapest, is_in_turn, net_cost, shows_savings,
+  Design, agrees_with, compares, cost, is_allowed, is_cheapest_design, is_in_turn, net_cost,
+  shows_savings,
 }
 
 // The bill has just what was ordered, at the menu's prices, and the right removals are free.
@@ -22,7 +23,7 @@ pub spec fn lists_the_order(bill: Bill, menu: Menu, order: Order) -> Bool {
 // The customer may have this design, none is cheaper, and ties are settled by the rules.
 pub spec fn has_the_best_design(bill: Bill, menu: Menu, order: Order) -> Bool {
   is_allowed(bill.design, menu.sets, order.first_visit)
-    and is_cheapest(bill.design, menu.sets, removals_of(menu, order), order.first_visit)
+    and is_cheapest_design(bill.design, menu.sets, removals_of(menu, order), order.first_visit)
     and is_in_turn(bill.design)
 }
 

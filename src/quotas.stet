@@ -39,17 +39,17 @@ pub data Seat {
   home: Size?,  // A position among the quotas, or none if the layer is charged.
 }
 
-pub spec fn owed(seats: [Seat]) -> Int {
+pub spec fn owed_for_seats(seats: [Seat]) -> Int {
   seats.sum(seat => if seat.home is none { seat.piece.price } else { 0 })
 }
 
-pub spec fn fits(seats: [Seat], quotas: [Quota]) -> Bool {
+pub spec fn seats_fit(seats: [Seat], quotas: [Quota]) -> Bool {
   (every seat in seats {
     if seat.home is some(at) { at < quotas.size and quotas[at].is_for(seat.piece) }
-  }) and every at in 0..quotas.size { drawn(seats, at) <= quotas[at].count }
+  }) and every at in 0..quotas.size { seats_taken(seats, at) <= quotas[at].count }
 }
 
-pub spec fn drawn(seats: [Seat], quota: Int) -> Int {
+pub spec fn seats_taken(seats: [Seat], quota: Int) -> Int {
   seats.count(seat => seat.home is some(at) and at == quota)
 }
 
@@ -57,9 +57,11 @@ pub spec fn pieces_of(seats: [Seat]) -> [Piece] { seats.map(seat => seat.piece) 
 
 pub spec fn same_pieces(a: [Seat], b: [Seat]) -> Bool { is_permutation(pieces_of(a), pieces_of(b)) }
 
-pub spec fn is_cheapest(seats: [Seat], quotas: [Quota]) -> Bool {
+pub spec fn is_cheapest_seating(seats: [Seat], quotas: [Quota]) -> Bool {
   every rival: List<Seat> {
-    if same_pieces(rival, seats) and fits(rival, quotas) { owed(seats) <= owed(rival) }
+    if same_pieces(rival, seats) and seats_fit(rival, quotas) {
+      owed_for_seats(seats) <= owed_for_seats(rival)
+    }
   }
 }
 
@@ -68,21 +70,21 @@ pub spec fn is_seated_in_turn(seats: [Seat], quotas: [Quota]) -> Bool {
   opaque
 
   every rival: List<Seat> {
-    if pieces_of(rival) == pieces_of(seats) and fits(rival, quotas) {
+    if pieces_of(rival) == pieces_of(seats) and seats_fit(rival, quotas) {
       every at in 0..seats.size {
-        if is_left_out(seats, rival, at) { loses_a_better_layer(rival, seats, at) }
+        if is_left_unseated(seats, rival, at) { unseats_a_better_piece(rival, seats, at) }
       }
     }
   }
 }
 
-pub spec fn is_left_out(a: [Seat], b: [Seat], at: Int) -> Bool {
+pub spec fn is_left_unseated(a: [Seat], b: [Seat], at: Int) -> Bool {
   0 <= at < min(a.size, b.size) and a[at].home is none and b[at].home is not none
 }
 
-pub spec fn loses_a_better_layer(rival: [Seat], seats: [Seat], than: Int) -> Bool {
+pub spec fn unseats_a_better_piece(rival: [Seat], seats: [Seat], than: Int) -> Bool {
   any at in 0..seats.size {
-    is_left_out(rival, seats, at) and outranks(pieces_of(seats), at, than)
+    is_left_unseated(rival, seats, at) and outranks(pieces_of(seats), at, than)
   }
 }
 
@@ -91,15 +93,15 @@ pub spec fn loses_a_better_layer(rival: [Seat], seats: [Seat], than: Int) -> Boo
 pub fn solve(pieces: [Piece], quotas: [Quota]) -> List<Seat> {
   claim never panics
   claim terminates
-  claim pieces_of(result) == pieces and fits(result, quotas)
-  claim is_cheapest(result, quotas) and is_seated_in_turn(result, quotas)
+  claim pieces_of(result) == pieces and seats_fit(result, quotas)
+  claim is_cheapest_seating(result, quotas) and is_seated_in_turn(result, quotas)
 
   search = run_search(pieces, quotas)
   seats =
     List.filled_by(pieces.size, at => Seat { piece: pieces[at], home: search.seating.homes[at] })
   prove pieces_of(seats) == pieces
   prove seats.map(seat => seat.home) == search.seating.homes
-  prove every at in 0..quotas.size { drawn(seats, at) == seated(search.seating.homes, at) }
+  prove every at in 0..quotas.size { seats_taken(seats, at) == seated(search.seating.homes, at) }
   proof ties.search_covers_in_turn(search, seats)
   rates: List<Yen> =
     search.turned_away.map(loser => if loser is some(at) { pieces[at].price } else { 0 })

@@ -170,7 +170,7 @@ fn Search.shift_into(edit self, roomy: Size, trail: Trail, layer: Size) {
     invariant @seating.pieces == old @seating.pieces and @quotas == old @quotas
     invariant @turned_away == old @turned_away
       and @is_shaped()
-      and @fits()
+      and @homes_fit()
       and @has_room_in(trail, target)
     invariant every at in 0..@quotas.size {
       if @turned_away[at] is not none { seated(@seating.homes, at) == @quotas[at].count }
@@ -239,7 +239,7 @@ spec fn Search.is_shaped(self) -> Bool {
   @seating.quota_count() == @quotas.size and @turned_away.size == @quotas.size
 }
 
-spec fn Search.fits(self) -> Bool {
+spec fn Search.homes_fit(self) -> Bool {
   (every layer, home in @seating.homes {
     if home is some(at) {
       at < @quotas.size and @quotas[at].is_for(@seating.pieces[layer])
@@ -251,7 +251,7 @@ spec fn Search.fits(self) -> Bool {
 // else to go.
 spec fn Search.is_valid(self) -> Bool {
   @is_shaped()
-    and @fits()
+    and @homes_fit()
     and (every at in 0..@quotas.size {
       if @turned_away[at] is some(loser) {
         loser < @seating.homes.size and seated(@seating.homes, at) == @quotas[at].count

@@ -45,7 +45,7 @@ pub spec fn is_allowed(design: Design, sets: [SetMenu], is_first_visit: Bool) ->
 }
 
 // No allowed way to bill the same design costs less, and a set wins a tie with no set.
-pub spec fn is_cheapest(
+pub spec fn is_cheapest_design(
   design: Design,
   sets: [SetMenu],
   removals: [Service],
@@ -209,7 +209,7 @@ pub fn choose(
   proved require every layer in layers { layer.covered_by is none }
   claim same_layers(result.0.layers, layers) and net_cost(result.0, removals) <= owed(layers)
   claim is_allowed(result.0, sets, is_first_visit)
-  claim is_cheapest(result.0, sets, removals, is_first_visit)
+  claim is_cheapest_design(result.0, sets, removals, is_first_visit)
   claim compares(result.1, sets, result.0.layers, is_first_visit)
   claim shows_savings(result.1, sets, removals)
   claim agrees_with(result.1, result.0, removals) and is_in_turn(result.0)

@@ -31,48 +31,48 @@ spec fn has_quota(per: Per, nail: NailId?, art_nails: [NailId]) -> Bool {
 }
 
 // These are the quotas of the first `count` allowances, once each.
-spec fn Chart.are_quotas(self, room: [Quota], art_nails: [NailId], count: Int) -> Bool {
+spec fn Chart.are_quotas(self, quotas: [Quota], art_nails: [NailId], count: Int) -> Bool {
   count <= @allowances.size
-    and (every quota in room {
+    and (every quota in quotas {
       quota.allowance < count
         and quota.count == @allowances[quota.allowance].count
         and quota.takes == @takes[quota.allowance]
         and has_quota(@allowances[quota.allowance].per, quota.nail, art_nails)
     })
-    and room.all_distinct(quota => (quota.allowance, quota.nail))
+    and quotas.all_distinct(quota => (quota.allowance, quota.nail))
     and every at in 0..count {
       every nail: NailId? {
         if has_quota(@allowances[at].per, nail, art_nails) {
-          find_quota(room, at, nail) is not none
+          find_quota(quotas, at, nail) is not none
         }
       }
     }
 }
 
-spec fn find_quota(room: [Quota], allowance: Int, nail: NailId?) -> Int? {
-  room.find_where(quota => quota.allowance == allowance and quota.nail == nail)
+spec fn find_quota(quotas: [Quota], allowance: Int, nail: NailId?) -> Int? {
+  quotas.find_where(quota => quota.allowance == allowance and quota.nail == nail)
 }
 
-spec fn Chart.matches(self, layers: [Layer], seats: [Seat], room: [Quota]) -> Bool {
+spec fn Chart.matches(self, layers: [Layer], seats: [Seat], quotas: [Quota]) -> Bool {
   layers.size == seats.size
-    and every at in 0..layers.size { @is_seat_of(seats[at], layers[at], room) }
+    and every at in 0..layers.size { @is_seat_of(seats[at], layers[at], quotas) }
 }
 
-spec fn Chart.is_seat_of(self, seat: Seat, layer: Layer, room: [Quota]) -> Bool {
+spec fn Chart.is_seat_of(self, seat: Seat, layer: Layer, quotas: [Quota]) -> Bool {
   seat.piece == @piece(layer)
     and if seat.home is some(home) {
-      home < room.size
-        and room[home].is_for(seat.piece)
-        and layer.covered_by == some(room[home].allowance)
+      home < quotas.size
+        and quotas[home].is_for(seat.piece)
+        and layer.covered_by == some(quotas[home].allowance)
     } else {
       layer.covered_by is none
     }
 }
 
-spec fn Chart.seat_of(self, layer: Layer, room: [Quota]) -> Seat {
+spec fn Chart.seat_of(self, layer: Layer, quotas: [Quota]) -> Seat {
   if layer.covered_by is some(at) and at < @allowances.size {
     nail: NailId? = if @allowances[at].per == :design { none } else { layer.nail() }
-    if find_quota(room, at, nail) is some(home) {
+    if find_quota(quotas, at, nail) is some(home) {
       return Seat { piece: @piece(layer), home: Size.of(home) }
     }
   }
@@ -88,12 +88,12 @@ spec fn drawn_from(layers: [Layer], quota: Quota) -> Int {
   }
 }
 
-proof fn same_is_owed(chart: Chart, layers: [Layer], seats: [Seat], room: [Quota]) {
-  require chart.matches(layers, seats, room)
-  claim owed(layers) == quotas.owed(seats)
+proof fn same_is_owed(chart: Chart, layers: [Layer], seats: [Seat], quotas: [Quota]) {
+  require chart.matches(layers, seats, quotas)
+  claim owed(layers) == owed_for_seats(seats)
 
   if layers.size > 0 {
-    same_is_owed(chart, layers[..layers.size - 1], seats[..seats.size - 1], room)
+    same_is_owed(chart, layers[..layers.size - 1], seats[..seats.size - 1], quotas)
   }
 }
 
@@ -101,16 +101,23 @@ proof fn same_is_drawn(
   chart: Chart,
   layers: [Layer],
   seats: [Seat],
-  room: [Quota],
+  quotas: [Quota],
   art_nails: [NailId],
   home: Int,
 ) {
-  require chart.are_quotas(room, art_nails, chart.allowances.size)
-  require chart.matches(layers, seats, room), 0 <= home < room.size
-  claim drawn_from(layers, room[home]) == quotas.drawn(seats, home)
+  require chart.are_quotas(quotas, art_nails, chart.allowances.size)
+  require chart.matches(layers, seats, quotas), 0 <= home < quotas.size
+  claim drawn_from(layers, quotas[home]) == seats_taken(seats, home)
 
   if layers.size > 0 {
-    same_is_drawn(chart, layers[..layers.size - 1], seats[..seats.size - 1], room, art_nails, home)
+    same_is_drawn(
+      chart,
+      layers[..layers.size - 1],
+      seats[..seats.size - 1],
+      quotas,
+      art_nails,
+      home,
+    )
   }
 }
 
@@ -118,23 +125,23 @@ proof fn cover_fits(
   chart: Chart,
   layers: [Layer],
   seats: [Seat],
-  room: [Quota],
+  quotas: [Quota],
   art_nails: [NailId],
 ) {
-  require chart.are_quotas(room, art_nails, chart.allowances.size)
+  require chart.are_quotas(quotas, art_nails, chart.allowances.size)
   require same_layers(layers, chart.layers),
-    chart.matches(layers, seats, room),
-    quotas.fits(seats, room)
+    chart.matches(layers, seats, quotas),
+    seats_fit(seats, quotas)
   claim fits(layers, chart.allowances, art_nails)
 
-  prove every home in 0..room.size { drawn_from(layers, room[home]) <= room[home].count } by {
-    same_is_drawn(chart, layers, seats, room, art_nails, home)
+  prove every home in 0..quotas.size { drawn_from(layers, quotas[home]) <= quotas[home].count } by {
+    same_is_drawn(chart, layers, seats, quotas, art_nails, home)
   }
 
   prove every at in 0..chart.allowances.size {
     is_within(layers, at, chart.allowances[at], art_nails)
   } by {
-    allowance_is_kept(chart, layers, seats, room, art_nails, at)
+    allowance_is_kept(chart, layers, seats, quotas, art_nails, at)
   }
 }
 
@@ -142,18 +149,18 @@ proof fn allowance_is_kept(
   chart: Chart,
   layers: [Layer],
   seats: [Seat],
-  room: [Quota],
+  quotas: [Quota],
   art_nails: [NailId],
   at: Int,
 ) {
-  require chart.are_quotas(room, art_nails, chart.allowances.size)
-  require chart.matches(layers, seats, room), 0 <= at < chart.allowances.size
-  require every quota in room { drawn_from(layers, quota) <= quota.count }
+  require chart.are_quotas(quotas, art_nails, chart.allowances.size)
+  require chart.matches(layers, seats, quotas), 0 <= at < chart.allowances.size
+  require every quota in quotas { drawn_from(layers, quota) <= quota.count }
   claim is_within(layers, at, chart.allowances[at], art_nails)
 
   allowance = chart.allowances[at]
   prove if allowance.per == :design {
-    find_quota(room, at, none) is not none and drawn(layers, at) <= allowance.count
+    find_quota(quotas, at, none) is not none and drawn(layers, at) <= allowance.count
   }
 }
 
@@ -161,19 +168,19 @@ proof fn rival_can_be_seated(
   chart: Chart,
   rival: [Layer],
   seats: [Seat],
-  room: [Quota],
+  quotas: [Quota],
   art_nails: [NailId],
 ) {
-  require chart.are_quotas(room, art_nails, chart.allowances.size), room.size <= max_items
+  require chart.are_quotas(quotas, art_nails, chart.allowances.size), quotas.size <= max_items
   require every layer in rival { chart.decorations.has(layer.decoration) }
   require fits(rival, chart.allowances, art_nails)
-  require seats == rival.map(layer => chart.seat_of(layer, room))
-  claim chart.matches(rival, seats, room) and quotas.fits(seats, room)
+  require seats == rival.map(layer => chart.seat_of(layer, quotas))
+  claim chart.matches(rival, seats, quotas) and seats_fit(seats, quotas)
 
-  prove every at in 0..rival.size { chart.is_seat_of(seats[at], rival[at], room) }
+  prove every at in 0..rival.size { chart.is_seat_of(seats[at], rival[at], quotas) }
 
   // A quota holds just what the rival draws from its allowance on its nail.
-  prove every home in 0..room.size { quotas.drawn(seats, home) <= room[home].count }
+  prove every home in 0..quotas.size { seats_taken(seats, home) <= quotas[home].count }
 }
 
 proof fn cover_is_cheapest(
@@ -181,25 +188,25 @@ proof fn cover_is_cheapest(
   layers: [Layer],
   rival: [Layer],
   seats: [Seat],
-  room: [Quota],
+  quotas: [Quota],
   art_nails: [NailId],
 ) {
-  require chart.are_quotas(room, art_nails, chart.allowances.size),
-    room.size <= max_items,
+  require chart.are_quotas(quotas, art_nails, chart.allowances.size),
+    quotas.size <= max_items,
     rival.size <= max_items
-  require chart.matches(layers, seats, room), pieces_of(seats) == chart.pieces
-  require quotas.is_cheapest(seats, room)
+  require chart.matches(layers, seats, quotas), pieces_of(seats) == chart.pieces
+  require is_cheapest_seating(seats, quotas)
   require are_alike(rival, chart.layers, chart.allowances), fits(rival, chart.allowances, art_nails)
   claim owed(layers) <= owed(rival)
 
-  others = rival.map(layer => chart.seat_of(layer, room))
+  others = rival.map(layer => chart.seat_of(layer, quotas))
   pieces_are_the_same(chart, rival)
-  rival_can_be_seated(chart, rival, others, room, art_nails)
+  rival_can_be_seated(chart, rival, others, quotas, art_nails)
   prove pieces_of(others) == rival.map(layer => chart.piece(layer))
 
   // The seats are the cheapest, and each cover costs what its seats do.
-  same_is_owed(chart, rival, others, room)
-  same_is_owed(chart, layers, seats, room)
+  same_is_owed(chart, rival, others, quotas)
+  same_is_owed(chart, layers, seats, quotas)
 }
 
 proof fn pieces_are_the_same(chart: Chart, rival: [Layer]) {
@@ -227,12 +234,12 @@ proof fn cover_is_in_turn(
   chart: Chart,
   layers: [Layer],
   seats: [Seat],
-  room: [Quota],
+  quotas: [Quota],
   art_nails: [NailId],
 ) {
-  require chart.are_quotas(room, art_nails, chart.allowances.size), room.size <= max_items
-  require same_layers(layers, chart.layers), chart.matches(layers, seats, room)
-  require quotas.is_seated_in_turn(seats, room)
+  require chart.are_quotas(quotas, art_nails, chart.allowances.size), quotas.size <= max_items
+  require same_layers(layers, chart.layers), chart.matches(layers, seats, quotas)
+  require is_seated_in_turn(seats, quotas)
   claim is_covered_in_turn(layers, chart.allowances, art_nails)
 
   prove every rival: List<Layer> {
@@ -242,12 +249,12 @@ proof fn cover_is_in_turn(
       }
     }
   } by {
-    others = rival.map(layer => chart.seat_of(layer, room))
-    rival_can_be_seated(chart, rival, others, room, art_nails)
+    others = rival.map(layer => chart.seat_of(layer, quotas))
+    rival_can_be_seated(chart, rival, others, quotas, art_nails)
     prove pieces_of(others) == pieces_of(seats)
     prove every at in 0..layers.size {
       if is_left_out(layers, rival, at) {
-        quotas.is_left_out(seats, others, at) and quotas.loses_a_better_layer(others, seats, at)
+        is_left_unseated(seats, others, at) and unseats_a_better_piece(others, seats, at)
       }
     }
   }

@@ -5,7 +5,9 @@ import ../order { NailId, Order, Side, are_in_order, names_at }
 import ../pricing { quote }
 import ../promises { are_from_menu, lists_every_layer, requests_for }
 import ../rules { minutes_of_work, price_of_extras, removals_of }
-import ../sets { Design, eligibility_ignores_fingers, is_allowed, is_cheapest, net_cost, waived }
+import ../sets {
+  Design, eligibility_ignores_fingers, is_allowed, is_cheapest_design, net_cost, waived,
+}
 
 // Either both ways round are refused, or both have the same price, tax and length.
 pub fn swapping_hands_changes_nothing(menu: Menu, order: Order) -> Bool {
@@ -30,7 +32,7 @@ pub fn swapping_hands_changes_nothing(menu: Menu, order: Order) -> Bool {
 proof fn costs_no_more(a: Design, b: Design, menu: Menu, order: Order, swapped: Order) {
   require swapped.left == order.right, swapped.right == order.left
   require lists_every_layer(a.layers, menu, order), lists_every_layer(b.layers, menu, swapped)
-  require is_cheapest(a, menu.sets, removals_of(menu, order), order.first_visit)
+  require is_cheapest_design(a, menu.sets, removals_of(menu, order), order.first_visit)
   require is_allowed(b, menu.sets, order.first_visit)
   claim net_cost(a, removals_of(menu, order)) <= net_cost(b, removals_of(menu, swapped))
 

@@ -6,7 +6,8 @@
 import ../certificate { no_rival_pays_more_rent, rent, total_rent }
 import ../menu { Yen }
 import ../quotas {
-  Seat, drawn, fits, is_left_out, is_seated_in_turn, loses_a_better_layer, pieces_of,
+  Seat, seats_taken, seats_fit, is_left_unseated, is_seated_in_turn, unseats_a_better_piece,
+  pieces_of,
 }
 import ../search { Search, outranks }
 import ../seating { seated }
@@ -15,7 +16,9 @@ pub spec fn is_cover_of(search: Search, seats: [Seat]) -> Bool {
   search.is_finished()
     and pieces_of(seats) == search.seating.pieces
     and seats.map(seat => seat.home) == search.seating.homes
-    and every at in 0..search.quotas.size { drawn(seats, at) == seated(search.seating.homes, at) }
+    and every at in 0..search.quotas.size {
+      seats_taken(seats, at) == seated(search.seating.homes, at)
+    }
 }
 
 pub proof fn search_covers_in_turn(search: Search, seats: [Seat]) {
@@ -23,14 +26,14 @@ pub proof fn search_covers_in_turn(search: Search, seats: [Seat]) {
   claim is_seated_in_turn(seats, search.quotas)
 
   prove every rival: List<Seat> {
-    if pieces_of(rival) == pieces_of(seats) and fits(rival, search.quotas) {
+    if pieces_of(rival) == pieces_of(seats) and seats_fit(rival, search.quotas) {
       every at in 0..seats.size {
-        if is_left_out(seats, rival, at) { loses_a_better_layer(rival, seats, at) }
+        if is_left_unseated(seats, rival, at) { unseats_a_better_piece(rival, seats, at) }
       }
     }
   } by {
     prove every at in 0..seats.size {
-      if is_left_out(seats, rival, at) { loses_a_better_layer(rival, seats, at) }
+      if is_left_unseated(seats, rival, at) { unseats_a_better_piece(rival, seats, at) }
     } by {
       no_room_for_both(search, seats, rival, at)
     }
@@ -50,11 +53,11 @@ spec fn rate(search: Search, loser: Size?, charged: Int) -> Yen {
 proof fn no_room_for_both(search: Search, seats: [Seat], rival: [Seat], charged: Int) {
   require is_cover_of(search, seats)
   require pieces_of(rival) == pieces_of(seats),
-    fits(rival, search.quotas),
-    is_left_out(seats, rival, charged)
-  claim loses_a_better_layer(rival, seats, charged)
+    seats_fit(rival, search.quotas),
+    is_left_unseated(seats, rival, charged)
+  claim unseats_a_better_piece(rival, seats, charged)
 
-  if not loses_a_better_layer(rival, seats, charged) {
+  if not unseats_a_better_piece(rival, seats, charged) {
     rates = search.turned_away.map(loser => rate(search, loser, charged))
     no_rival_pays_more_rent(seats, rival, search.quotas, rates, rates.size)
 
