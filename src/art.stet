@@ -147,7 +147,7 @@ pub proof fn art_stays_on_its_nails(layers: [Layer], set: SetMenu, art_nails: [N
   claim nails_with_art(layers, set).size <= art_nails.size
 
   prove every layer in layers {
-    if layer.covered_by is some(allowance) { drawn_on(layers, allowance, layer.nail()) > 0 }
+    if layer.covered_by is some(at) { drawn_on(layers, at, layer.nail()) > 0 }
   }
 
   pigeonhole(nails_with_art(layers, set), nail => nail, art_nails)

@@ -1,6 +1,6 @@
 // Checks that a cover is the cheapest there is, without trying the others.
 //
-// Imagine that each quota rents out its places at some rate. If every layer has taken its
+// Imagine that each quota rents out its places at some rate. If every piece has taken its
 // cheapest option, counting rent, and every quota that asks any rent is full, then no other
 // cover can have a lower bill plus rent, or pay more rent. So none has a lower bill. (The rates are
 // the dual solution of the assignment problem.)
@@ -40,7 +40,7 @@ pub fn shows_cheapest(seats: [Seat], quotas: [Quota], rates: [Yen]) -> Bool {
   true
 }
 
-// Every layer has its cheapest option, and every quota that asks any rent is full.
+// Every piece has its cheapest option, and every quota that asks any rent is full.
 pub spec fn is_in_balance(seats: [Seat], quotas: [Quota], rates: [Yen]) -> Bool {
   rates.size == quotas.size
     and (every seat in seats { is_settled(seat, quotas, rates) })
@@ -77,7 +77,7 @@ spec fn least_outlay(piece: Piece, quotas: [Quota], rates: [Yen], count: Int) ->
   if quotas[count - 1].is_for(piece) { min(before, rates[count - 1]) } else { before }
 }
 
-// What a layer pays to the first `count` quotas.
+// What a piece pays to the first `count` quotas.
 pub spec fn rent(seat: Seat, rates: [Yen], count: Int) -> Int {
   if seat.home is some(at) and at < count and at < rates.size { rates[at] } else { 0 }
 }

@@ -1,6 +1,8 @@
-fn stone(price: Yen, home: Size?) -> Seat { Seat { piece: Piece { decoration: 0, price }, home } }
+fn stone(price: Yen, home: Size?) -> Seat {
+  Seat { piece: Piece { decoration_index: 0, price }, home }
+}
 
-fn one(takes: [Bool]) -> Quota { Quota { allowance: 0, nail: none, count: 1, takes } }
+fn one(takes: [Bool]) -> Quota { Quota { allowance_index: 0, nail: none, count: 1, takes } }
 
 const stones = [true, false]
 const colors = [false, true]

@@ -37,10 +37,10 @@ pub fn Chart.new(layers: [Layer], allowances: [Allowance]) -> Chart {
     invariant pieces.size == done
       and every at in 0..done { pieces[at] == piece_of(layers[at], decorations, is_by_nail) }
 
-    decoration = decorations.position(layer.decoration) else decorations.size
-    if decoration == decorations.size { decorations.add(layer.decoration) }
+    decoration_index = decorations.position(layer.decoration) else decorations.size
+    if decoration_index == decorations.size { decorations.add(layer.decoration) }
     nail: NailId? = if is_by_nail { layer.nail() } else { none }
-    pieces.push(Piece { decoration, price: layer.decoration.price, nail })
+    pieces.push(Piece { decoration_index, price: layer.decoration.price, nail })
   }
 
   takes = allowances.map(allowance => row_for(allowance, decorations))
@@ -90,7 +90,7 @@ fn Chart.read_back(self, seats: [Seat], quotas: [Quota]) -> List<Layer> {
 
   List.filled_by(@layers.size, at => Layer {
     ..@layers[at],
-    covered_by: seats[at].home.map(home => quotas[home].allowance),
+    covered_by: seats[at].home.map(home => quotas[home].allowance_index),
   })
 }
 
@@ -104,7 +104,7 @@ fn Chart.quotas_for(self, art_nails: [NailId]) -> List<Quota> {
     invariant @are_quotas(quotas, art_nails, at)
 
     quotas += reach(allowance.per, art_nails)
-      .map(nail => Quota { allowance: at, nail, count: allowance.count, takes: @takes[at] })
+      .map(nail => Quota { allowance_index: at, nail, count: allowance.count, takes: @takes[at] })
   }
 
   quotas

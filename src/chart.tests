@@ -90,12 +90,12 @@ fn covered_by_counting(prices: [Int], options: [Int], room: [Int]) -> List<Bool>
     group => List.filled_by(room.size, at => room[at] * ((group >> at) & 1)).sum(),
   )
   var covered = List.filled(prices.size, false)
-  for layer in List.filled_by(prices.size, at => at).sorted_by(at => (-prices[at], at)) {
+  for next in List.filled_by(prices.size, at => at).sorted_by(at => (-prices[at], at)) {
     groups =
-      List.filled_by(spare.size, group => group).filter(group => (options[layer] & ~group) == 0)
+      List.filled_by(spare.size, group => group).filter(group => (options[next] & ~group) == 0)
     if groups.any(group => spare[group] == 0) { continue }
     for group in groups { spare[group] -= 1 }
-    covered[layer] = true
+    covered[next] = true
   }
 
   covered

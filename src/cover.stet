@@ -50,14 +50,14 @@ pub spec fn is_within(layers: [Layer], at: Int, allowance: Allowance, art_nails:
   }
 }
 
-pub spec fn drawn(layers: [Layer], allowance: Int) -> Int {
-  layers.count(layer => layer.covered_by is some(at) and at == allowance)
+pub spec fn drawn(layers: [Layer], allowance_index: Int) -> Int {
+  layers.count(layer => layer.covered_by is some(at) and at == allowance_index)
 }
 
-pub spec fn drawn_on(layers: [Layer], allowance: Int, nail: NailId) -> Int {
+pub spec fn drawn_on(layers: [Layer], allowance_index: Int, nail: NailId) -> Int {
   layers.count(
     layer => layer.covered_by is some(at)
-      and at == allowance
+      and at == allowance_index
       and layer.side == nail.side
       and layer.finger == nail.finger
   )

@@ -7,16 +7,20 @@ import ./search { outranks, run_search }
 import ./seating { seated }
 import ./proofs/ties
 
+// Positions in the lists that `solve` is given.
+pub type PieceIndex = Size
+pub type QuotaIndex = Size
+
 // All that matters to a set about one layer.
 pub data Piece {
-  decoration: Size,
+  decoration_index: Size,
   price: Yen,
   nail: NailId? = none,  // It's none if the set doesn't count anything by the nail.
 }
 
 // What one allowance has room for on one nail, or on both hands together.
 pub data Quota {
-  allowance: Size,
+  allowance_index: Size,
   nail: NailId?,
   count: Size,
   takes: [Bool],  // For each decoration, whether it may go here.
@@ -25,18 +29,19 @@ pub data Quota {
 pub fn Quota.admits(self, piece: Piece) -> Bool {
   claim result == @is_for(piece)
 
-  (@nail is none or @nail == piece.nail) and @takes.get(piece.decoration) == some(true)
+  (@nail is none or @nail == piece.nail) and @takes.get(piece.decoration_index) == some(true)
 }
 
 pub spec fn Quota.is_for(self, piece: Piece) -> Bool {
   (@nail is none or @nail == piece.nail)
-    and piece.decoration < @takes.size
-    and @takes[piece.decoration]
+    and piece.decoration_index < @takes.size
+    and @takes[piece.decoration_index]
 }
 
+// A piece, and the quota that covers it.
 pub data Seat {
   piece: Piece,
-  home: Size?,  // A position among the quotas, or none if the layer is charged.
+  home: QuotaIndex?,  // It's none if the piece is charged.
 }
 
 pub spec fn owed_for_seats(seats: [Seat]) -> Int {
@@ -49,8 +54,8 @@ pub spec fn seats_fit(seats: [Seat], quotas: [Quota]) -> Bool {
   }) and every at in 0..quotas.size { seats_taken(seats, at) <= quotas[at].count }
 }
 
-pub spec fn seats_taken(seats: [Seat], quota: Int) -> Int {
-  seats.count(seat => seat.home is some(at) and at == quota)
+pub spec fn seats_taken(seats: [Seat], quota_index: Int) -> Int {
+  seats.count(seat => seat.home is some(at) and at == quota_index)
 }
 
 pub spec fn pieces_of(seats: [Seat]) -> [Piece] { seats.map(seat => seat.piece) }

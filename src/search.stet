@@ -1,28 +1,28 @@
-// Searches for the cheapest cover. Layers and quotas are named by their positions.
+// Searches for the cheapest cover. Pieces and quotas are named by their positions.
 part proofs/search
 
-import ./quotas { Piece, Quota }
+import ./quotas { Piece, PieceIndex, Quota, QuotaIndex }
 import ./seating { Seating, seated }
 
-// A cover under construction.
+// A seating under construction.
 pub data Search {
   quotas: [Quota],
   seating: Seating,
-  // For each quota, the first layer that it had no way to make room for. Once that has
-  // happened it can never make room, so later layers pass it by.
-  turned_away: List<Size?>,
+  // For each quota, the first piece that it had no way to make room for. Once that has
+  // happened it can never make room, so later pieces pass it by.
+  turned_away: List<PieceIndex?>,
 }
 
-// How the search for one layer's place reached a quota.
+// How the search for the newcomer's place reached a quota.
 data Arrival {
-  mover: Size,  // The layer that would move into it.
-  turn: Size,   // Its position in the queue.
+  mover: PieceIndex,  // The piece that would move into it.
+  turn: Size,         // Its position in the queue.
 }
 
 // The quotas that have been reached: how each one was, and in what order.
-data Trail { arrivals: List<Arrival?>, queue: List<Size> }
+data Trail { arrivals: List<Arrival?>, queue: List<QuotaIndex> }
 
-// Places the dearest layers first. A layer that has a place may be moved, but never loses it.
+// Places the dearest pieces first. A piece that has a place may be moved, but never loses it.
 pub fn run_search(pieces: [Piece], quotas: [Quota]) -> Search {
   claim never panics
   claim terminates
@@ -35,85 +35,90 @@ pub fn run_search(pieces: [Piece], quotas: [Quota]) -> Search {
     turned_away: List.filled(quotas.size, none),
   }
 
-  order = dearest_first(pieces)
-  for done, layer in order {
-    // The layers that have been tried are settled, and outrank all the rest.
+  ranking = dearest_first(pieces)
+  for done, newcomer in ranking {
+    // The pieces that have been tried are settled, and outrank all the rest.
     invariant search.is_valid()
-    invariant every at in 0..done { search.is_decided(order[at]) }
-    invariant every at in done..order.size { search.is_ready_for(order[at]) }
+    invariant every at in 0..done { search.is_decided(ranking[at]) }
+    invariant every at in done..ranking.size { search.is_ready_for(ranking[at]) }
 
-    search.place(layer)
+    search.place(newcomer)
   }
 
   search
 }
 
-fn dearest_first(pieces: [Piece]) -> List<Size> {
+fn dearest_first(pieces: [Piece]) -> List<PieceIndex> {
   claim never panics
-  claim every layer in result { layer < pieces.size }
-  claim every layer in 0..pieces.size { result.has(layer) }
+  claim every piece_index in result { piece_index < pieces.size }
+  claim every piece_index in 0..pieces.size { result.has(piece_index) }
   claim every j in 0..result.size {
     every i in 0..j { outranks(pieces, result[i], result[j]) }
   }
 
-  var order: List<Size> = List.filled_by(pieces.size, at => at)
-  order.sort_by_int(at => -pieces[at].price)
-  order
+  var ranking: List<PieceIndex> = List.filled_by(pieces.size, at => at)
+  ranking.sort_by_int(at => -pieces[at].price)
+  ranking
 }
 
-fn Search.place(edit self, layer: Size) {
-  proved require @is_valid() and @is_ready_for(layer)
+// Seats the newcomer, moving others if that makes room, or else leaves it to be charged.
+fn Search.place(edit self, newcomer: PieceIndex) {
+  proved require @is_valid() and @is_ready_for(newcomer)
   claim never panics
   claim terminates
   claim @seating.pieces == old @seating.pieces and @quotas == old @quotas
-  claim @is_valid() and @is_decided(layer)
-  claim every other: Size {
+  claim @is_valid() and @is_decided(newcomer)
+  claim every other: PieceIndex {
     if (old self).is_decided(other) { @is_decided(other) }
   }
 
-  claim every other: Size {
-    if (old self).is_ready_for(other) and outranks(@seating.pieces, layer, other) {
+  claim every other: PieceIndex {
+    if (old self).is_ready_for(other) and outranks(@seating.pieces, newcomer, other) {
       @is_ready_for(other)
     }
   }
 
   var trail = Trail { arrivals: List.filled(@quotas.size, none), queue: [] }
-  if @find_room(layer, edit trail) is some(roomy) {
-    @shift_into(roomy, trail, layer)
+  if @find_room(newcomer, edit trail) is some(roomy) {
+    @shift_into(roomy, trail, newcomer)
   } else {
-    @turn_away(layer, trail)
+    @turn_away(newcomer, trail)
   }
 }
 
 // Looks, breadth first, for a chain of moves that ends at a quota with room to spare.
-fn Search.find_room(self, layer: Size, edit trail: Trail) -> Size? {
-  proved require @is_valid() and @is_ready_for(layer)
-  proved require @is_trail(trail, layer) and trail.queue.is_empty()
+fn Search.find_room(self, newcomer: PieceIndex, edit trail: Trail) -> QuotaIndex? {
+  proved require @is_valid() and @is_ready_for(newcomer)
+  proved require @is_trail(trail, newcomer) and trail.queue.is_empty()
   claim never panics
   claim terminates
-  claim @is_trail(trail, layer)
-  claim if result is some(roomy) { @has_room_in(trail, roomy) } else { @is_dead_end(trail, layer) }
+  claim @is_trail(trail, newcomer)
+  claim if result is some(roomy) {
+    @has_room_in(trail, roomy)
+  } else {
+    @is_dead_end(trail, newcomer)
+  }
 
-  if @try_moving(layer, edit trail, layer) is some(roomy) { return roomy }
+  if @try_moving(newcomer, edit trail, newcomer) is some(roomy) { return roomy }
 
-  // The layer has been tried, and so has each member of the quotas before `turn`. So if the queue
-  // runs out, it's a dead end.
+  // The newcomer has been tried, and so has each member of the quotas before `turn`. So if the
+  // queue runs out, it's a dead end.
   var turn: Size = 0
   while turn < trail.queue.size {
-    invariant @is_trail(trail, layer) and @are_full(trail) and turn <= trail.queue.size
+    invariant @is_trail(trail, newcomer) and @are_full(trail) and turn <= trail.queue.size
     invariant @has_tried_members(trail, turn)
     decreases @quotas.size - turn
 
     full = trail.queue[turn]
     movers = @seating.movers(full)
     for done, mover in movers {
-      invariant @is_trail(trail, layer) and @are_full(trail)
+      invariant @is_trail(trail, newcomer) and @are_full(trail)
       invariant turn < trail.queue.size and trail.queue[turn] == full
-      invariant @has_tried(trail, @seating.pieces[layer])
+      invariant @has_tried(trail, @seating.pieces[newcomer])
       invariant @has_tried_members(trail, turn)
       invariant every at in 0..done { @has_tried(trail, @seating.pieces[movers[at]]) }
 
-      if @try_moving(mover, edit trail, layer) is some(roomy) { return roomy }
+      if @try_moving(mover, edit trail, newcomer) is some(roomy) { return roomy }
     }
 
     turn += 1
@@ -123,13 +128,18 @@ fn Search.find_room(self, layer: Size, edit trail: Trail) -> Size? {
 }
 
 // Adds each quota that the mover could go to, and stops at one that has room. The mover would
-// be making way for `layer`, or is `layer` itself.
-fn Search.try_moving(self, mover: Size, edit trail: Trail, layer: Size) -> Size? {
-  proved require @is_valid() and @is_trail(trail, layer) and @are_full(trail)
-  proved require @can_arrive(trail, layer, mover, trail.queue.size)
+// be making way for the newcomer, or is the newcomer itself.
+fn Search.try_moving(
+  self,
+  mover: PieceIndex,
+  edit trail: Trail,
+  newcomer: PieceIndex,
+) -> QuotaIndex? {
+  proved require @is_valid() and @is_trail(trail, newcomer) and @are_full(trail)
+  proved require @can_arrive(trail, newcomer, mover, trail.queue.size)
   claim never panics
   claim terminates
-  claim @is_trail(trail, layer) and extends(trail, old trail)
+  claim @is_trail(trail, newcomer) and extends(trail, old trail)
   claim if result is some(roomy) {
     @has_room_in(trail, roomy)
   } else {
@@ -137,7 +147,7 @@ fn Search.try_moving(self, mover: Size, edit trail: Trail, layer: Size) -> Size?
   }
 
   for at, quota in @quotas {
-    invariant @is_trail(trail, layer) and extends(trail, old trail) and @are_full(trail)
+    invariant @is_trail(trail, newcomer) and extends(trail, old trail) and @are_full(trail)
     invariant every earlier in 0..at {
       if @quotas[earlier].is_for(@seating.pieces[mover]) {
         @turned_away[earlier] is not none or trail.arrivals[earlier] is not none
@@ -154,15 +164,15 @@ fn Search.try_moving(self, mover: Size, edit trail: Trail, layer: Size) -> Size?
   none
 }
 
-// Makes a chain's moves, from the quota that has room back to the layer that had no place.
-fn Search.shift_into(edit self, roomy: Size, trail: Trail, layer: Size) {
-  proved require @is_valid() and @is_trail(trail, layer) and @has_room_in(trail, roomy)
+// Makes a chain's moves, from the quota that has room back to the newcomer.
+fn Search.shift_into(edit self, roomy: QuotaIndex, trail: Trail, newcomer: PieceIndex) {
+  proved require @is_valid() and @is_trail(trail, newcomer) and @has_room_in(trail, roomy)
   claim never panics
   claim terminates
   claim @seating.pieces == old @seating.pieces and @quotas == old @quotas
   claim @is_valid() and @turned_away == old @turned_away
   claim every other in 0..@seating.homes.size {
-    (@seating.homes[other] is none) == ((old @seating.homes)[other] is none and other != layer)
+    (@seating.homes[other] is none) == ((old @seating.homes)[other] is none and other != newcomer)
   }
 
   var target = roomy
@@ -184,27 +194,27 @@ fn Search.shift_into(edit self, roomy: Size, trail: Trail, layer: Size) {
 
     invariant every at in 0..@quotas.size {
       if trail.arrivals[at] is some(arrival) and arrival.turn <= turn_of(trail, target) {
-        @can_arrive(trail, layer, arrival.mover, arrival.turn)
+        @can_arrive(trail, newcomer, arrival.mover, arrival.turn)
       }
     }
 
     decreases turn_of(trail, target)
 
-    arrival = trail.arrivals[target] else panic("every quota in a chain was reached by a layer")
+    arrival = trail.arrivals[target] else panic("every quota in a chain was reached by a piece")
     target = @seating.move(arrival.mover, target) else return
   }
 }
 
 // No chain led to room, so every quota that was reached stays full for good.
-fn Search.turn_away(edit self, layer: Size, trail: Trail) {
-  proved require @is_valid() and @is_ready_for(layer)
-  proved require @is_trail(trail, layer) and @is_dead_end(trail, layer)
+fn Search.turn_away(edit self, newcomer: PieceIndex, trail: Trail) {
+  proved require @is_valid() and @is_ready_for(newcomer)
+  proved require @is_trail(trail, newcomer) and @is_dead_end(trail, newcomer)
   claim never panics
   claim identical(@seating, old @seating) and @quotas == old @quotas
-  claim @is_valid() and @is_shut_out(@seating.pieces[layer], layer)
+  claim @is_valid() and @is_shut_out(@seating.pieces[newcomer], newcomer)
   claim every at in 0..@quotas.size {
     @turned_away[at] == (old @turned_away)[at]
-      or ((old @turned_away)[at] is none and @turned_away[at] == some(layer))
+      or ((old @turned_away)[at] is none and @turned_away[at] == some(newcomer))
   }
 
   for at, arrival in trail.arrivals {
@@ -214,17 +224,17 @@ fn Search.turn_away(edit self, layer: Size, trail: Trail) {
     invariant every other in 0..@quotas.size {
       @turned_away[other]
         == if other < at and trail.arrivals[other] is not none {
-          some(layer)
+          some(newcomer)
         } else {
           (old @turned_away)[other]
         }
     }
 
-    if arrival is not none { @turned_away[at] = layer }
+    if arrival is not none { @turned_away[at] = newcomer }
   }
 }
 
-// The first layer is dearer than the second, or has the same price and is earlier.
+// The first piece is dearer than the second, or has the same price and is earlier.
 pub spec fn outranks(pieces: [Piece], a: Int, b: Int) -> Bool {
   0 <= a < pieces.size
     and 0 <= b < pieces.size
@@ -232,7 +242,7 @@ pub spec fn outranks(pieces: [Piece], a: Int, b: Int) -> Bool {
 }
 
 pub spec fn Search.is_finished(self) -> Bool {
-  @is_valid() and every layer in 0..@seating.homes.size { @is_decided(layer) }
+  @is_valid() and every piece_index in 0..@seating.homes.size { @is_decided(piece_index) }
 }
 
 spec fn Search.is_shaped(self) -> Bool {
@@ -240,14 +250,14 @@ spec fn Search.is_shaped(self) -> Bool {
 }
 
 spec fn Search.homes_fit(self) -> Bool {
-  (every layer, home in @seating.homes {
+  (every piece_index, home in @seating.homes {
     if home is some(at) {
-      at < @quotas.size and @quotas[at].is_for(@seating.pieces[layer])
+      at < @quotas.size and @quotas[at].is_for(@seating.pieces[piece_index])
     }
   }) and every at, quota in @quotas { seated(@seating.homes, at) <= quota.count }
 }
 
-// A quota that turned a layer away is full, of layers that outrank that one and had nowhere
+// A quota that turned a piece away is full, of pieces that outrank that one and had nowhere
 // else to go.
 spec fn Search.is_valid(self) -> Bool {
   @is_shaped()
@@ -257,38 +267,39 @@ spec fn Search.is_valid(self) -> Bool {
         loser < @seating.homes.size and seated(@seating.homes, at) == @quotas[at].count
       }
     })
-    and every layer, home in @seating.homes {
+    and every piece_index, home in @seating.homes {
       if home is some(at) and @turned_away[at] is some(loser) {
-        outranks(@seating.pieces, layer, loser) and @is_shut_out(@seating.pieces[layer], loser)
+        outranks(@seating.pieces, piece_index, loser)
+          and @is_shut_out(@seating.pieces[piece_index], loser)
       }
     }
 }
 
-// Each quota that's for the piece had turned a layer away by the time that `layer` was
-// tried.
-spec fn Search.is_shut_out(self, piece: Piece, layer: Int) -> Bool {
+// Each quota that's for the piece had turned a piece away by the time that `latest` was tried.
+spec fn Search.is_shut_out(self, piece: Piece, latest: Int) -> Bool {
   every at, quota in @quotas {
     if quota.is_for(piece) {
       at < @turned_away.size
         and @turned_away[at] is some(loser)
-        and (loser == layer or outranks(@seating.pieces, loser, layer))
+        and (loser == latest or outranks(@seating.pieces, loser, latest))
     }
   }
 }
 
-// The layer is covered, or never can be.
-spec fn Search.is_decided(self, layer: Int) -> Bool {
-  0 <= layer < @seating.homes.size
-    and (@seating.homes[layer] is not none or @is_shut_out(@seating.pieces[layer], layer))
+// The piece is covered, or never can be.
+spec fn Search.is_decided(self, piece_index: Int) -> Bool {
+  0 <= piece_index < @seating.homes.size
+    and (@seating.homes[piece_index] is not none
+      or @is_shut_out(@seating.pieces[piece_index], piece_index))
 }
 
-// All the layers that have been tried outrank this one.
-spec fn Search.is_ready_for(self, layer: Int) -> Bool {
-  0 <= layer < @seating.homes.size
+// All the pieces that have been tried outrank this one.
+spec fn Search.is_ready_for(self, piece_index: Int) -> Bool {
+  0 <= piece_index < @seating.homes.size
     and (every other, home in @seating.homes {
-      if home is not none { outranks(@seating.pieces, other, layer) }
+      if home is not none { outranks(@seating.pieces, other, piece_index) }
     })
     and every entry in @turned_away {
-      if entry is some(loser) { outranks(@seating.pieces, loser, layer) }
+      if entry is some(loser) { outranks(@seating.pieces, loser, piece_index) }
     }
 }

@@ -1,12 +1,12 @@
-// Keeps track of which quota covers each layer. Both are named by their positions.
-import ./quotas { Piece }
+// Keeps track of which quota covers each piece. Both are named by their positions.
+import ./quotas { Piece, PieceIndex, QuotaIndex }
 
 pub type Seating {
-  pub readonly pieces: [Piece],     // One for each layer.
-  pub readonly homes: List<Size?>,  // For each layer, the quota that covers it.
-  // For each quota, the layers that it covers. Layers with equal pieces can make the same
-  // moves, so they're grouped, and only the last of each group is ever moved.
-  members: List<Map<Piece, List<Size>>>,
+  pub readonly pieces: [Piece],
+  pub readonly homes: List<QuotaIndex?>,  // For each piece, the quota that covers it.
+  // For each quota, the pieces that it covers. Equal pieces can make the same moves, so they're
+  // grouped, and only the last of each group is ever moved.
+  members: List<Map<Piece, List<PieceIndex>>>,
 }
   claim @homes.size == @pieces.size
   claim every home in @homes {
@@ -14,38 +14,42 @@ pub type Seating {
   }
   claim every at in 0..@members.size { lists_members(@members[at], at, @pieces, @homes) }
 
-spec fn group_of(groups: Map<Piece, List<Size>>, piece: Piece) -> [Size] {
+spec fn group_of(groups: Map<Piece, List<PieceIndex>>, piece: Piece) -> [PieceIndex] {
   if groups.get(piece) is some(group) { group } else { [] }
 }
 
-// Each layer that the quota covers is in its own piece's group, once, and no other is.
+// Each piece that the quota covers is in the group of its equals, once, and no other is.
 spec fn lists_members(
-  groups: Map<Piece, List<Size>>,
+  groups: Map<Piece, List<PieceIndex>>,
   at: Int,
   pieces: [Piece],
-  homes: [Size?],
+  homes: [QuotaIndex?],
 ) -> Bool {
   groups.entry_list().sum(entry => entry.value.size) == seated(homes, at)
-    and every piece: Piece, layer: Size {
-      group_of(groups, piece).count_of(layer) == Int(
-        layer < homes.size
-          and layer < pieces.size
-          and is_at(homes[layer], at)
-          and pieces[layer] == piece
+    and every piece: Piece, piece_index: PieceIndex {
+      group_of(groups, piece).count_of(piece_index) == Int(
+        piece_index < homes.size
+          and piece_index < pieces.size
+          and is_at(homes[piece_index], at)
+          and pieces[piece_index] == piece
       )
     }
 }
 
-pub spec fn is_at(home: Size?, quota: Int) -> Bool { home is some(at) and at == quota }
+pub spec fn is_at(home: QuotaIndex?, quota_index: Int) -> Bool {
+  home is some(at) and at == quota_index
+}
 
-pub spec fn seated(homes: [Size?], quota: Int) -> Int { homes.count(home => is_at(home, quota)) }
+pub spec fn seated(homes: [QuotaIndex?], quota_index: Int) -> Int {
+  homes.count(home => is_at(home, quota_index))
+}
 
 pub spec fn Seating.quota_count(self) -> Int { @members.size }
 
-pub spec fn Seating.can_move(self, layer: Size) -> Bool {
-  layer < @homes.size
-    and if @homes[layer] is some(at) {
-      group_of(@members[at], @pieces[layer]).last() == some(layer)
+pub spec fn Seating.can_move(self, piece_index: PieceIndex) -> Bool {
+  piece_index < @homes.size
+    and if @homes[piece_index] is some(at) {
+      group_of(@members[at], @pieces[piece_index]).last() == some(piece_index)
     } else {
       true
     }
@@ -62,55 +66,58 @@ pub fn Seating.new(pieces: [Piece], quota_count: Size) -> Seating {
   }
 }
 
-pub fn Seating.used(self, quota: Size) -> Int {
-  proved require quota < @quota_count()
+pub fn Seating.used(self, quota_index: QuotaIndex) -> Int {
+  proved require quota_index < @quota_count()
   claim never panics
-  claim result == seated(@homes, quota)
+  claim result == seated(@homes, quota_index)
 
-  @members[quota].map((_, group) => group.size).sum()
+  @members[quota_index].map((_, group) => group.size).sum()
 }
 
-// One layer of each piece that the quota covers.
-pub fn Seating.movers(self, quota: Size) -> List<Size> {
-  proved require quota < @quota_count()
+// One from each group of equal pieces that the quota covers.
+pub fn Seating.movers(self, quota_index: QuotaIndex) -> List<PieceIndex> {
+  proved require quota_index < @quota_count()
   claim never panics
-  claim every mover in result { @can_move(mover) and is_at(@homes[mover], quota) }
-  claim every layer in 0..@homes.size {
-    if is_at(@homes[layer], quota) {
-      any mover in result { @pieces[mover] == @pieces[layer] }
+  claim every mover in result { @can_move(mover) and is_at(@homes[mover], quota_index) }
+  claim every piece_index in 0..@homes.size {
+    if is_at(@homes[piece_index], quota_index) {
+      any mover in result { @pieces[mover] == @pieces[piece_index] }
     }
   }
 
-  movers = @members[quota].filter_map((_, group) => group.last())
-  prove every layer in 0..@homes.size {
-    if is_at(@homes[layer], quota) {
-      group_of(@members[quota], @pieces[layer]).last() is some(mover)
+  movers = @members[quota_index].filter_map((_, group) => group.last())
+  prove every piece_index in 0..@homes.size {
+    if is_at(@homes[piece_index], quota_index) {
+      group_of(@members[quota_index], @pieces[piece_index]).last() is some(mover)
         and movers.has(mover)
-        and @pieces[mover] == @pieces[layer]
+        and @pieces[mover] == @pieces[piece_index]
     }
   } by {
-    spec group = group_of(@members[quota], @pieces[layer])
+    spec group = group_of(@members[quota_index], @pieces[piece_index])
     prove group.count_of(group[group.size - 1]) > 0
   }
 
   movers
 }
 
-// Returns the quota that the layer left, if it had one.
-pub fn Seating.move(edit self, layer: Size, target: Size) -> Size? {
-  proved require @can_move(layer) and target < @quota_count() and not is_at(@homes[layer], target)
+// Returns the quota that the piece left, if it had one.
+pub fn Seating.move(edit self, piece_index: PieceIndex, target: QuotaIndex) -> QuotaIndex? {
+  proved require @can_move(piece_index)
+    and target < @quota_count()
+    and not is_at(@homes[piece_index], target)
   claim never panics
-  claim result == (old @homes)[layer] and @homes == (old @homes).with_item_at(layer, some(target))
+  claim result == (old @homes)[piece_index]
+    and @homes == (old @homes).with_item_at(piece_index, some(target))
   claim @pieces == old @pieces and @quota_count() == (old self).quota_count()
-  claim every other: Size {
-    if (old self).can_move(other) and other != layer and not is_at(@homes[other], target) {
+  claim every other: PieceIndex {
+    if (old self).can_move(other) and other != piece_index and not is_at(@homes[other], target) {
       @can_move(other)
     }
   }
 
-  @members[target].get_or_insert(@pieces[layer], []).push(layer)
-  source = try replace(edit @homes[layer], some(target))
-  edit group = @members[source].get(@pieces[layer]) else panic("a covered layer is a member")
+  @members[target].get_or_insert(@pieces[piece_index], []).push(piece_index)
+  source = try replace(edit @homes[piece_index], some(target))
+  edit group = @members[source].get(@pieces[piece_index]) else panic("a covered piece is a member")
   _ = group.pop()
   source
 }

@@ -7,7 +7,7 @@ spec fn piece_of(layer: Layer, decorations: Set<Decoration>, is_by_nail: Bool) -
 }
 
 spec fn piece_on(decoration: Decoration, nail: NailId?, decorations: Set<Decoration>) -> Piece {
-  Piece { decoration: decorations.position(decoration) else 0, price: decoration.price, nail }
+  Piece { decoration_index: decorations.position(decoration) else 0, price: decoration.price, nail }
 }
 
 spec fn Chart.piece(self, layer: Layer) -> Piece {
@@ -34,12 +34,12 @@ spec fn has_quota(per: Per, nail: NailId?, art_nails: [NailId]) -> Bool {
 spec fn Chart.are_quotas(self, quotas: [Quota], art_nails: [NailId], count: Int) -> Bool {
   count <= @allowances.size
     and (every quota in quotas {
-      quota.allowance < count
-        and quota.count == @allowances[quota.allowance].count
-        and quota.takes == @takes[quota.allowance]
-        and has_quota(@allowances[quota.allowance].per, quota.nail, art_nails)
+      quota.allowance_index < count
+        and quota.count == @allowances[quota.allowance_index].count
+        and quota.takes == @takes[quota.allowance_index]
+        and has_quota(@allowances[quota.allowance_index].per, quota.nail, art_nails)
     })
-    and quotas.all_distinct(quota => (quota.allowance, quota.nail))
+    and quotas.all_distinct(quota => (quota.allowance_index, quota.nail))
     and every at in 0..count {
       every nail: NailId? {
         if has_quota(@allowances[at].per, nail, art_nails) {
@@ -49,8 +49,8 @@ spec fn Chart.are_quotas(self, quotas: [Quota], art_nails: [NailId], count: Int)
     }
 }
 
-spec fn find_quota(quotas: [Quota], allowance: Int, nail: NailId?) -> Int? {
-  quotas.find_where(quota => quota.allowance == allowance and quota.nail == nail)
+spec fn find_quota(quotas: [Quota], allowance_index: Int, nail: NailId?) -> Int? {
+  quotas.find_where(quota => quota.allowance_index == allowance_index and quota.nail == nail)
 }
 
 spec fn Chart.matches(self, layers: [Layer], seats: [Seat], quotas: [Quota]) -> Bool {
@@ -63,7 +63,7 @@ spec fn Chart.is_seat_of(self, seat: Seat, layer: Layer, quotas: [Quota]) -> Boo
     and if seat.home is some(home) {
       home < quotas.size
         and quotas[home].is_for(seat.piece)
-        and layer.covered_by == some(quotas[home].allowance)
+        and layer.covered_by == some(quotas[home].allowance_index)
     } else {
       layer.covered_by is none
     }
@@ -82,9 +82,9 @@ spec fn Chart.seat_of(self, layer: Layer, quotas: [Quota]) -> Seat {
 
 spec fn drawn_from(layers: [Layer], quota: Quota) -> Int {
   if quota.nail is some(nail) {
-    drawn_on(layers, quota.allowance, nail)
+    drawn_on(layers, quota.allowance_index, nail)
   } else {
-    drawn(layers, quota.allowance)
+    drawn(layers, quota.allowance_index)
   }
 }
 

@@ -1,9 +1,9 @@
-// What holds of a trail while the search looks for one layer's place.
+// What holds of a trail while the search looks for the newcomer's place.
 part of search
 
-// The queue lists the quotas that have been reached, and a chain leads back from each to
-// `layer`.
-spec fn Search.is_trail(self, trail: Trail, layer: Size) -> Bool {
+// The queue lists the quotas that have been reached, and a chain leads back from each to the
+// newcomer.
+spec fn Search.is_trail(self, trail: Trail, newcomer: PieceIndex) -> Bool {
   @is_shaped()
     and trail.arrivals.size == @quotas.size
     and trail.queue.size == trail.arrivals.count(arrival => arrival is not none)
@@ -13,7 +13,7 @@ spec fn Search.is_trail(self, trail: Trail, layer: Size) -> Bool {
         arrival.turn < trail.queue.size
           and trail.queue[arrival.turn] == at
           and @turned_away[at] is none
-          and @can_arrive(trail, layer, arrival.mover, arrival.turn)
+          and @can_arrive(trail, newcomer, arrival.mover, arrival.turn)
           and @quotas[at].is_for(@seating.pieces[arrival.mover])
       }
     }
@@ -27,14 +27,19 @@ spec fn turn_of(trail: Trail, at: Int) -> Int {
   }
 }
 
-// The mover is the layer that needs a place, or is in a quota that was reached before this
-// turn.
-spec fn Search.can_arrive(self, trail: Trail, layer: Size, mover: Size, turn: Int) -> Bool {
+// The mover is the newcomer, or is in a quota that was reached before this turn.
+spec fn Search.can_arrive(
+  self,
+  trail: Trail,
+  newcomer: PieceIndex,
+  mover: PieceIndex,
+  turn: Int,
+) -> Bool {
   @seating.can_move(mover)
     and if @seating.homes[mover] is some(at) {
-      0 <= turn_of(trail, at) < turn and @seating.homes.get(layer) is some(none)
+      0 <= turn_of(trail, at) < turn and @seating.homes.get(newcomer) is some(none)
     } else {
-      mover == layer
+      mover == newcomer
     }
 }
 
@@ -44,7 +49,7 @@ spec fn extends(trail: Trail, earlier: Trail) -> Bool {
   }
 }
 
-spec fn Search.has_room_in(self, trail: Trail, at: Size) -> Bool {
+spec fn Search.has_room_in(self, trail: Trail, at: QuotaIndex) -> Bool {
   at < @quotas.size and turn_of(trail, at) >= 0 and seated(@seating.homes, at) < @quotas[at].count
 }
 
@@ -63,17 +68,17 @@ spec fn Search.has_tried(self, trail: Trail, piece: Piece) -> Bool {
 }
 
 spec fn Search.has_tried_members(self, trail: Trail, turns: Int) -> Bool {
-  every layer, home in @seating.homes {
+  every piece_index, home in @seating.homes {
     if home is some(at) and 0 <= turn_of(trail, at) < turns {
-      @has_tried(trail, @seating.pieces[layer])
+      @has_tried(trail, @seating.pieces[piece_index])
     }
   }
 }
 
-// Every chain from the layer has been followed, and none led to room.
-spec fn Search.is_dead_end(self, trail: Trail, layer: Size) -> Bool {
-  layer < @seating.homes.size
+// Every chain from the newcomer has been followed, and none led to room.
+spec fn Search.is_dead_end(self, trail: Trail, newcomer: PieceIndex) -> Bool {
+  newcomer < @seating.homes.size
     and @are_full(trail)
-    and @has_tried(trail, @seating.pieces[layer])
+    and @has_tried(trail, @seating.pieces[newcomer])
     and @has_tried_members(trail, trail.queue.size)
 }

@@ -1,7 +1,7 @@
-// The proof that the search covers the dearest layers first, and the earliest of equally dear ones.
+// The proof that the search covers the dearest pieces first, and the earliest of equally dear ones.
 //
-// Take a charged layer, and the quotas that had turned a layer away by its turn. They're full
-// of layers that outrank it, and neither it nor those can go anywhere else. So one has to be left
+// Take a charged piece, and the quotas that had turned a piece away by its turn. They're full
+// of pieces that outrank it, and neither it nor those can go anywhere else. So one has to be left
 // out.
 import ../certificate { no_rival_pays_more_rent, rent, total_rent }
 import ../menu { Yen }
@@ -40,7 +40,7 @@ pub proof fn search_covers_in_turn(search: Search, seats: [Seat]) {
   }
 }
 
-// A rent of 1 on just those quotas counts the layers that are in them.
+// A rent of 1 on just those quotas counts the pieces that are in them.
 spec fn rate(search: Search, loser: Size?, charged: Int) -> Yen {
   if loser is some(first)
       and (first == charged or outranks(search.seating.pieces, first, charged)) {
@@ -61,7 +61,7 @@ proof fn no_room_for_both(search: Search, seats: [Seat], rival: [Seat], charged:
     rates = search.turned_away.map(loser => rate(search, loser, charged))
     no_rival_pays_more_rent(seats, rival, search.quotas, rates, rates.size)
 
-    // Yet this rival would have all of their layers in them, and the charged one too.
+    // Yet this rival would have all of their pieces in them, and the charged one too.
     prove rent(seats[charged], rates, rates.size) < rent(rival[charged], rates, rates.size)
     rent_adds_up(seats, rival, rates, charged)
   }
