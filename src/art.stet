@@ -1,4 +1,4 @@
-// Picks a set's art nails.
+// Picks a set's art nails. This is step 2 of the search that sets.stet lays out.
 //
 // What a nail saves as an art nail depends on which others are, since they compete for the set's
 // other allowances. So every choice is tried. Ten nails give at most 1,024.

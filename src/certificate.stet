@@ -1,4 +1,4 @@
-// Checks that a cover is the cheapest there is, without trying the others.
+// Checks for `quotas.solve` that the search's cover is the cheapest, without trying the others.
 //
 // Imagine that each quota rents out its places at some rate. If every piece has taken its
 // cheapest option, counting rent, and every quota that asks any rent is full, then no other

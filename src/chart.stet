@@ -1,4 +1,5 @@
-// Puts a design and a set's allowances into the search's terms, and reads its answer back.
+// Puts a design and a set's allowances into the search's terms, and reads its answer back. This is
+// step 3 of the search that sets.stet lays out.
 part proofs/chart
 
 import ./bounds { max_items }

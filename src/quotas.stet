@@ -1,5 +1,6 @@
 // The problem that the search solves. It has numbers in place of names, so that it's quick to solve
-// many times over. chart.stet puts a design and a set into these terms.
+// many times over. chart.stet puts a design and a set into these terms, and `solve` is step 4 of
+// the search that sets.stet lays out.
 import ./certificate
 import ./menu { Yen }
 import ./order { NailId }

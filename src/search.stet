@@ -1,4 +1,4 @@
-// Searches for the cheapest cover. Pieces and quotas are named by their positions.
+// Finds the cheapest seats for `quotas.solve`. Pieces and quotas are named by their positions.
 part proofs/search
 
 import ./quotas { Piece, PieceIndex, Quota, QuotaIndex }

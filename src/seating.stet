@@ -1,4 +1,4 @@
-// Keeps track of which quota covers each piece. Both are named by their positions.
+// Keeps track of which quota covers each piece, for search.stet. Both are named by their positions.
 import ./quotas { Piece, PieceIndex, QuotaIndex }
 
 pub type Seating {

@@ -1,4 +1,18 @@
 // Chooses between the menu's sets and individual prices.
+//
+// The search for the cheapest bill starts here, and each step calls the ones below it:
+//
+// 1. `sets.choose` tries each set that the customer is eligible for, and keeps the cheapest.
+// 2. `art.best_art` tries each choice of one set's art nails.
+// 3. `Chart.best_cover`, in chart.stet, covers the layers for one such choice. It turns each layer
+//    into a piece and each allowance into quotas, and reads the answer back.
+// 4. `quotas.solve` seats the pieces in the quotas, in two steps:
+//    - `search.run_search` finds the seats, and keeps track of them in a `seating.Seating`.
+//    - `certificate.shows_cheapest` checks that no other seats are cheaper.
+//
+// Steps 1 to 3 speak of layers and allowances, in the terms of cover.stet. Step 4 knows only
+// pieces, quotas and seats, in the terms of quotas.stet. proofs/chart.stet shows that the two
+// agree.
 must only panic explicitly
 
 import ./art { best_art, is_choice_of, is_first_choice, is_use_of }
