@@ -110,21 +110,148 @@ fn hand_of(nails: [Nail]) -> Hand {
   Hand { thumb: nails[0], index: nails[1], middle: nails[2], ring: nails[3], little: nails[4] }
 }
 
-fn nails_of(hand: Hand) -> List<Nail> {
-  [hand.thumb, hand.index, hand.middle, hand.ring, hand.little]
-}
-
 fn position(name: Str) -> Size {
   names.find_where(known => known == name) else panic("a known name")
 }
 
-// A layer, on a nail from 0 to 9.
+// The receipt has " | " between its columns.
+data Expected { set: Text?, tax: Int, total: Int, minutes: Int, receipt: List<Text> }
+
+fn model(salon: Menu, wanted: Order) -> Expected {
+  visit = look_up(salon, wanted)
+  options = options_for(visit, salon)
+  chosen = cheapest(options, visit)
+  extras = extra_rows(visit, chosen.set)
+  subtotal = chosen.price + extras.sum(row => row.charge else 0)
+  (tax, total) = tax_and_total(subtotal, salon)
+  minutes = minutes_to_book(visit, salon)
+
+  printed = (design_rows(visit.layers, chosen) + extras).map(row => row.printed())
+    + [
+      "",
+      "Subtotal | {yen(subtotal)}",
+      "{if salon.prices_include_tax { "Tax included" } else { "Tax" }} | {yen(tax)}",
+      "Total | {yen(total)}",
+      "Appointment | {minutes} min",
+    ]
+    + comparison(options, visit, salon)
+  Expected { set: chosen.set?.name, tax, total, minutes, receipt: printed }
+}
+
+// An order, with each name looked up on the menu.
+data Visit {
+  layers: List<Placed>,
+  removals: List<Job>,
+  repairs: List<Job>,
+  extensions: List<Job>,
+  blocks: List<TimeBlock>,
+  artist: Artist?,
+  is_first: Bool,
+}
+
+// A layer or a service, on a nail from 0 to 9.
 data Placed { nail: Int, entry: Decoration }
+data Job { nail: Int, service: Service }
+
+const ten_nails: List<Int> = List.filled_by(10, at => at)
+
+fn look_up(salon: Menu, wanted: Order) -> Visit {
+  nails = nails_of(wanted.left) + nails_of(wanted.right)
+  Visit {
+    layers: ten_nails.flat_map(nail => nails[nail].layers.map(name => Placed {
+      nail,
+      entry: decoration_named(salon, name),
+    })),
+    removals: jobs(nails.map(nail => nail.existing), salon.removals),
+    repairs: jobs(nails.map(nail => nail.damage), salon.repairs),
+    extensions: jobs(nails.map(nail => nail.extension), salon.extensions),
+    blocks: blocks_for(wanted.extra_minutes, salon),
+    artist: salon.artists.first_where(artist => wanted.artist == artist.name),
+    is_first: wanted.first_visit,
+  }
+}
+
+fn nails_of(hand: Hand) -> List<Nail> {
+  [hand.thumb, hand.index, hand.middle, hand.ring, hand.little]
+}
+
+fn decoration_named(salon: Menu, name: Str) -> Decoration {
+  salon.decorations.first_where(entry => entry.name == name) else panic("a known decoration")
+}
+
+// `asked` has what each nail needs, if anything.
+fn jobs(asked: [Text?], services: [Service]) -> List<Job> {
+  ten_nails.filter_map(nail => {
+    name = try asked[nail]
+    service = services.first_where(entry => entry.name == name) else panic("a known service")
+    Job { nail, service }
+  })
+}
+
+// Blocks are bought until they hold the extra time.
+fn blocks_for(minutes: Int, salon: Menu) -> List<TimeBlock> {
+  block = salon.extra_time else panic("every random menu sells extra time")
+  var blocks = List<TimeBlock>()
+  while blocks.size * block.minutes < minutes { blocks.push(block) }
+  blocks
+}
+
+// One way to bill the design, at its lowest price.
+data Option { set: SetMenu?, art_nails: List<Int>, price: Int }
+
+// The eligible sets in the menu's order, and then individual prices.
+fn options_for(visit: Visit, salon: Menu) -> List<Option> {
+  eligible = salon.sets.filter(set => reason_against(set, visit, salon) is none)
+  list_price = visit.layers.sum(layer => layer.entry.price)
+  eligible.map(set => best_use(set, visit.layers))
+    + [Option { set: none, art_nails: [], price: list_price }]
+}
+
+// The cheapest leaves the least to pay for the design and the removals. The earlier wins a tie.
+fn cheapest(options: [Option], visit: Visit) -> Option {
+  options.sorted_by(option => option.price + removal_charge(visit, option.set))[0]
+}
+
+fn reason_against(set: SetMenu, visit: Visit, salon: Menu) -> Text? {
+  colors = salon.decorations.count(
+    entry => entry.kind == :color and visit.layers.any(layer => layer.entry == entry)
+  )
+
+  if set.first_visit_only and not visit.is_first { return "only for a first visit" }
+  if set.max_colors is some(most) and colors > most {
+    return if most == 1 { "at most 1 color" } else { "at most {most} colors" }
+  }
+
+  excluded = try visit.layers.first_where(layer => set.not_with.has(layer.entry.name))
+  "not with {excluded.entry.name}"
+}
+
+fn is_free(removal: Job, chosen: SetMenu?) -> Bool {
+  chosen is some(set) and set.free_removals.any(name => name == removal.service.name)
+}
+
+fn removal_charge(visit: Visit, set: SetMenu?) -> Int {
+  visit.removals.filter(job => not is_free(job, set)).sum(job => job.service.price)
+}
+
+// Tries every choice of art nails, and takes the cheapest, then the fewest, then the earliest. A
+// bare nail is never among the fewest.
+fn best_use(set: SetMenu, layers: [Placed]) -> Option {
+  used = ten_nails.filter(nail => layers.any(layer => layer.nail == nail))
+  var tried = List<(Int, Int, List<Int>)>()
+  for bits in 0..(1 << used.size) {
+    art_nails = ten_nails.filter(at => ((bits >> at) & 1) == 1).map(at => used[at])
+    if art_nails.size > set.art_nails { continue }
+    left = least_left_to_pay(layers, pools_of(set.includes, art_nails))
+    tried.push((left, art_nails.size, art_nails))
+  }
+
+  tried.sort()
+  Option { set, art_nails: tried[0].2, price: set.price + tried[0].0 }
+}
 
 // What's left of an allowance, for these nails to share.
 data Pool { nails: List<Int>, allowance: Allowance }
-
-const ten_nails: List<Int> = List.filled_by(10, at => at)
 
 fn pools_of(allowances: [Allowance], art_nails: [Int]) -> List<Pool> {
   var pools = List<Pool>()
@@ -139,68 +266,120 @@ fn pools_of(allowances: [Allowance], art_nails: [Int]) -> List<Pool> {
   pools
 }
 
-fn least_left_to_pay(design: [Placed], take pools: List<Pool>) -> Int {
-  try_all(design, edit pools)
-}
-
-fn try_all(design: [Placed], edit pools: List<Pool>) -> Int {
-  first = design.first() else return 0
-  var least = first.entry.price + try_all(design[1..], edit pools)
-  for at in 0..pools.size {
-    if not pools[at].can_take(first) { continue }
-    pools[at].allowance.count -= 1
-    least = min(least, try_all(design[1..], edit pools))
-    pools[at].allowance.count += 1
-  }
-
-  least
-}
-
 fn Pool.can_take(self, layer: Placed) -> Bool {
   @allowance.count > 0
     and @nails.has(layer.nail)
     and (@allowance.kinds.has(layer.entry.kind) or @allowance.decorations.has(layer.entry.name))
 }
 
-// Returns what's left to pay, and the art nails. A bare nail is never among the fewest.
-fn best_choice(design: [Placed], set: SetMenu) -> (Int, List<Int>) {
-  used = ten_nails.filter(nail => design.any(layer => layer.nail == nail))
-  var tried = List<(Int, Int, List<Int>)>()
-  for bits in 0..(1 << used.size) {
-    art_nails = ten_nails.filter(at => ((bits >> at) & 1) == 1).map(at => used[at])
-    if art_nails.size > set.art_nails { continue }
-    left = least_left_to_pay(design, pools_of(set.includes, art_nails))
-    tried.push((left, art_nails.size, art_nails))
-  }
-
-  tried.sort()
-  (tried[0].0, tried[0].2)
+fn least_left_to_pay(layers: [Placed], take pools: List<Pool>) -> Int {
+  try_all(layers, edit pools)
 }
 
-fn can_cover(design: [Placed], pools: List<Pool>) -> Bool {
-  at_one_yen =
-    design.map(layer => Placed { ..layer, entry: Decoration { ..layer.entry, price: 1 } })
-  least_left_to_pay(at_one_yen, pools) == 0
+fn try_all(layers: [Placed], edit pools: List<Pool>) -> Int {
+  first = layers.first() else return 0
+  var least = first.entry.price + try_all(layers[1..], edit pools)
+  for at in 0..pools.size {
+    if not pools[at].can_take(first) { continue }
+    pools[at].allowance.count -= 1
+    least = min(least, try_all(layers[1..], edit pools))
+    pools[at].allowance.count += 1
+  }
+
+  least
 }
 
 // Covers each layer that can still be covered, taking the dearest first, and then the earliest.
-fn covered_positions(design: [Placed], pools: List<Pool>) -> List<Int> {
+fn covered_positions(layers: [Placed], pools: List<Pool>) -> List<Int> {
   var covered = List<Int>()
-  for at in List.filled_by(design.size, at => at).sorted_by(at => (-design[at].entry.price, at)) {
-    if can_cover((covered + [at]).map(other => design[other]), pools) { covered.push(at) }
+  for at in List.filled_by(layers.size, at => at).sorted_by(at => (-layers[at].entry.price, at)) {
+    if can_cover((covered + [at]).map(other => layers[other]), pools) { covered.push(at) }
   }
 
   covered
 }
 
-fn reason_against(set: SetMenu, design: [Decoration], is_first_visit: Bool) -> Text? {
-  colors = names.count(name => design.any(entry => entry.kind == :color and entry.name == name))
-  if set.first_visit_only and not is_first_visit { return "only for a first visit" }
-  if set.max_colors is some(most) and colors > most {
-    return if most == 1 { "at most 1 color" } else { "at most {most} colors" }
+fn can_cover(layers: [Placed], pools: List<Pool>) -> Bool {
+  at_one_yen =
+    layers.map(layer => Placed { ..layer, entry: Decoration { ..layer.entry, price: 1 } })
+  least_left_to_pay(at_one_yen, pools) == 0
+}
+
+fn tax_and_total(subtotal: Int, salon: Menu) -> (Int, Int) {
+  rate = salon.tax_percent
+  if salon.prices_include_tax { return (subtotal * rate / (100 + rate), subtotal) }
+  total = subtotal * (100 + rate) / 100
+  (total - subtotal, total)
+}
+
+// All the work takes its time, whoever pays for it.
+fn minutes_to_book(visit: Visit, salon: Menu) -> Int {
+  var minutes = salon.base_minutes
+    + visit.layers.sum(layer => layer.entry.minutes)
+    + (visit.removals + visit.repairs + visit.extensions).sum(job => job.service.minutes)
+    + visit.blocks.sum(block => block.minutes)
+  while minutes % salon.slot_minutes != 0 { minutes += 1 }
+  minutes
+}
+
+// A row of the bill. It has no charge if it's in the set.
+data Row { heading: Text, detail: Text, charge: Int? }
+
+fn Row.printed(self) -> Text {
+  "{@heading} | {@detail} | {if @charge is some(amount) { yen(amount) } else { "in set" }}"
+}
+
+fn design_rows(layers: [Placed], chosen: Option) -> List<Row> {
+  var rows = List<Row>()
+  if chosen.set is some(set) {
+    rows.push(Row { heading: "Set", detail: set.name, charge: set.price })
   }
 
-  design.first_where(entry => set.not_with.has(entry.name)).map(entry => "not with {entry.name}")
+  for nail in chosen.art_nails {
+    rows.push(Row { heading: "Art nail", detail: places[nail], charge: none })
+  }
+
+  covered = covered_positions(layers, pools_of(chosen.set?.includes else [], chosen.art_nails))
+  for at, layer in layers {
+    charge: Int? = if covered.has(at) { none } else { layer.entry.price }
+    rows.push(Row { heading: places[layer.nail], detail: layer.entry.name, charge })
+  }
+
+  rows
+}
+
+// Everything on the bill besides the design.
+fn extra_rows(visit: Visit, chosen: SetMenu?) -> List<Row> {
+  var rows = visit.removals.map(job => job_row("removal", job, is_in_set: is_free(job, chosen)))
+    + visit.repairs.map(job => job_row("repair", job))
+    + visit.extensions.map(job => job_row("extension", job))
+  if not visit.blocks.is_empty() {
+    detail = "{visit.blocks.sum(block => block.minutes)} min"
+    rows.push(Row { heading: "Extra time", detail, charge: visit.blocks.sum(block => block.price) })
+  }
+
+  if visit.artist is some(artist) {
+    rows.push(Row { heading: "Artist", detail: artist.name, charge: artist.surcharge })
+  }
+
+  rows
+}
+
+fn job_row(label: Str, job: Job, is_in_set: Bool = false) -> Row {
+  charge: Int? = if is_in_set { none } else { job.service.price }
+  Row { heading: places[job.nail], detail: "{label}: {job.service.name}", charge }
+}
+
+fn comparison(options: [Option], visit: Visit, salon: Menu) -> List<Text> {
+  if salon.sets.is_empty() { return [] }
+  basis = if salon.prices_include_tax { "with tax" } else { "before tax" }
+  ["", "This design under each set, {basis}:"] + salon.sets.map(set => {
+    if reason_against(set, visit, salon) is some(reason) { return "{set.name} | {reason}" }
+    option = options.first_where(one => one.set == set) else panic("an eligible set is an option")
+    saved = removal_charge(visit, none) - removal_charge(visit, set)
+    note = if saved == 0 { "" } else { " | saves {yen(saved)} on removal" }
+    "{set.name} | {yen(option.price)}{note}"
+  })
 }
 
 const places: List<Text> = ["left", "right"].flat_map(
@@ -208,112 +387,6 @@ const places: List<Text> = ["left", "right"].flat_map(
 )
 
 fn yen(amount: Int) -> Text { "¥{amount.with_commas()}" }
-
-fn is_free(removal: Text, chosen: SetMenu?) -> Bool {
-  chosen is some(set) and set.free_removals.any(name => name == removal)
-}
-
-fn removal_charge(salon: Menu, nails: [Nail], set: SetMenu?) -> Int {
-  charged = nails.filter_map(nail => nail.existing).filter(name => not is_free(name, set))
-  charged.sum(name => salon.removals[position(name)].price)
-}
-
-// The receipt has " | " between its columns.
-data Expected { set: Text?, tax: Int, total: Int, minutes: Int, receipt: List<Text> }
-
-fn model(salon: Menu, wanted: Order) -> Expected {
-  nails = nails_of(wanted.left) + nails_of(wanted.right)
-  design = nails.flat_map(nail => nail.layers).map(name => salon.decorations[position(name)])
-  var placed = List<Placed>()
-  for at, nail in nails {
-    for name in nail.layers {
-      placed.push(Placed { nail: at, entry: salon.decorations[position(name)] })
-    }
-  }
-
-  var options = List<(SetMenu?, Int)>(), comparison = List<Text>()
-  for set in salon.sets {
-    if reason_against(set, design, wanted.first_visit) is some(reason) {
-      comparison.push("{set.name} | {reason}")
-      continue
-    }
-
-    under_set = set.price + best_choice(placed, set).0
-    options.push((set, under_set))
-    saved = removal_charge(salon, nails, none) - removal_charge(salon, nails, set)
-    note = if saved == 0 { "" } else { " | saves {yen(saved)} on removal" }
-    comparison.push("{set.name} | {yen(under_set)}{note}")
-  }
-
-  options.push((none, design.sum(entry => entry.price)))
-  options.sort_by(option => option.1 + removal_charge(salon, nails, option.0))
-  chosen = options[0].0
-
-  var rows = List<Text>()
-  if chosen is some(set) { rows.push("Set | {set.name} | {yen(set.price)}") }
-  art_nails: List<Int> = if chosen is some(set) { best_choice(placed, set).1 } else { [] }
-  rows += art_nails.map(nail => "Art nail | {places[nail]} | in set")
-  covered = covered_positions(placed, pools_of(chosen?.includes else [], art_nails))
-  var next = 0
-  for at, nail in nails {
-    for name in nail.layers {
-      amount = if covered.has(next) { "in set" } else { yen(design[next].price) }
-      rows.push("{places[at]} | {name} | {amount}")
-      next += 1
-    }
-  }
-
-  var services = List<Service>()
-  for (label, listed, asked) in [
-    ("removal", salon.removals, nails.map(nail => nail.existing)),
-    ("repair", salon.repairs, nails.map(nail => nail.damage)),
-    ("extension", salon.extensions, nails.map(nail => nail.extension)),
-  ] {
-    for at, request in asked {
-      name = request else continue
-      service = listed[position(name)]
-      if label == "removal" and is_free(name, chosen) {
-        services.push(Service { ..service, price: 0 })
-        rows.push("{places[at]} | {label}: {name} | in set")
-      } else {
-        services.push(service)
-        rows.push("{places[at]} | {label}: {name} | {yen(service.price)}")
-      }
-    }
-  }
-
-  block = salon.extra_time else panic("every random menu sells extra time")
-  var extra = 0, extra_price = 0
-  while extra < wanted.extra_minutes {
-    extra += block.minutes
-    extra_price += block.price
-  }
-
-  if extra > 0 { rows.push("Extra time | {extra} min | {yen(extra_price)}") }
-  var price = options[0].1 + services.sum(service => service.price) + extra_price
-  if wanted.artist is some(name) {
-    price += salon.artists[position(name)].surcharge
-    rows.push("Artist | {name} | {yen(salon.artists[position(name)].surcharge)}")
-  }
-
-  var minutes = salon.base_minutes + extra + design.sum(entry => entry.minutes)
-  minutes += services.sum(service => service.minutes)
-  while minutes % salon.slot_minutes != 0 { minutes += 1 }
-
-  rate = salon.tax_percent
-  total = if salon.prices_include_tax { price } else { price * (100 + rate) / 100 }
-  tax = if salon.prices_include_tax { total * rate / (100 + rate) } else { total - price }
-  (tax_label, heading) = if salon.prices_include_tax {
-    ("Tax included", "This design under each set, with tax:")
-  } else {
-    ("Tax", "This design under each set, before tax:")
-  }
-
-  rows += ["", "Subtotal | {yen(price)}", "{tax_label} | {yen(tax)}", "Total | {yen(total)}"]
-  rows.push("Appointment | {minutes} min")
-  if not comparison.is_empty() { rows += ["", heading] }
-  Expected { set: chosen?.name, tax, total, minutes, receipt: rows + comparison }
-}
 
 fn columns(line: Str) -> Text {
   line.split_text("  ").map(cell => cell.trim()).filter(cell => not cell.is_empty()).join(" | ")
@@ -412,7 +485,7 @@ fn needless_names(salon: Menu) -> List<(Text, Text, Kind)> {
   for set in salon.sets {
     for allowance in set.includes {
       for name in allowance.decorations {
-        kind = salon.decorations[position(name)].kind
+        kind = decoration_named(salon, name).kind
         if allowance.kinds.has(kind) { found.push((set.name, name, kind)) }
       }
     }
