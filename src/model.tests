@@ -1,118 +1,13 @@
 // Compares whole quotes with a slow model that tries every way to bill a design. The model is
 // written from the rules, and calls none of the library's functions.
-import random { Rng }
+import random
 import ./menu { Allowance, Artist, Decoration, Kind, Menu, Per, Service, SetMenu, TimeBlock }
 import ./order { Hand, Nail, Order }
 import ./pricing { Quote, quote }
+import ./random_cases {
+  any_name, random_draft, random_menu, random_order, some_names, sorts_of_allowance,
+}
 import ./receipt { receipt }
-
-// There are few names and few prices, so that overlaps and ties are common.
-const names: List<Text> = ["a", "b", "c", "d", "e"]
-
-// Menus that only count over both hands, and menus that count in any way.
-const sorts_of_allowance: List<List<Per>> = [[:design], Per.all.map(per => per)]
-
-fn some_names(edit rng: Rng, one_in: Int) -> List<Text> {
-  names.filter(_ => rng.below(one_in) == 0)
-}
-
-fn maybe_name(edit rng: Rng) -> Text? {
-  if rng.below(4) == 0 { names[rng.below(5)] } else { none }
-}
-
-fn random_services(edit rng: Rng) -> List<Service> {
-  names.map(name => Service { name, price: rng.below(999), minutes: rng.below(9) })
-}
-
-fn random_set(edit rng: Rng, name: Str, sorts: [Per]) -> SetMenu {
-  includes = List.filled_by(rng.below(4), _ => Allowance {
-    count: rng.below(4),
-    kinds: Kind.all.filter(_ => rng.below(4) == 0),
-    decorations: some_names(edit rng, 4) + [names[rng.below(5)]],
-    per: sorts[rng.below(sorts.size)],
-  })
-
-  has_art = includes.any(allowance => allowance.per == :art_nail)
-  SetMenu {
-    name,
-    price: rng.below(8) * 100,
-    includes,
-    art_nails: if has_art { [1, 1, 2, 2, 3, 10][rng.below(6)] } else { 0 },
-    first_visit_only: rng.below(4) == 0,
-    max_colors: if rng.below(3) == 0 { rng.below(3) } else { none },
-    not_with: some_names(edit rng, 12),
-  }
-}
-
-// Its allowances may name decorations of their own kinds.
-fn random_draft(edit rng: Rng, prices_include_tax: Bool, sorts: [Per]) -> Menu {
-  Menu {
-    decorations: names.map(name => Decoration {
-      name,
-      kind: Kind.all[rng.below(3)],
-      price: rng.below(6) * 100,
-      minutes: rng.below(9),
-    }),
-    sets: some_names(edit rng, 2).map(name => random_set(edit rng, name, sorts)),
-    removals: random_services(edit rng),
-    repairs: random_services(edit rng),
-    extensions: random_services(edit rng),
-    artists: names.map(name => Artist { name, surcharge: rng.below(999) }),
-    extra_time: TimeBlock { minutes: 1 + rng.below(20), price: rng.below(999) },
-    tax_percent: rng.below(21),
-    prices_include_tax,
-    base_minutes: rng.below(30),
-    slot_minutes: 1 + rng.below(30),
-  }
-}
-
-fn random_menu(edit rng: Rng, prices_include_tax: Bool, sorts: [Per]) -> Menu {
-  var salon = random_draft(edit rng, prices_include_tax, sorts)
-  for edit set in salon.sets {
-    for edit allowance in set.includes {
-      allowance.decorations = allowance.decorations.filter(
-        name => not allowance.kinds.has(salon.decorations[position(name)].kind)
-      )
-    }
-  }
-
-  salon
-}
-
-fn random_order(edit rng: Rng) -> Order {
-  var nails = List.filled_by(10, _ => Nail {
-    existing: maybe_name(edit rng),
-    damage: maybe_name(edit rng),
-    extension: maybe_name(edit rng),
-  })
-
-  // Half of the designs are crowded onto a few nails.
-  used = if rng.below(2) == 0 {
-    List.filled_by(10, at => at)
-  } else {
-    List.filled_by(3, _ => rng.below(10))
-  }
-
-  for _ in 0..rng.below(9) {
-    nails[used[rng.below(used.size)]].layers.push(names[rng.below(5)])
-  }
-
-  Order {
-    left: hand_of(nails[..5]),
-    right: hand_of(nails[5..]),
-    first_visit: rng.below(2) == 0,
-    artist: maybe_name(edit rng),
-    extra_minutes: rng.below(3) * rng.below(20),
-  }
-}
-
-fn hand_of(nails: [Nail]) -> Hand {
-  Hand { thumb: nails[0], index: nails[1], middle: nails[2], ring: nails[3], little: nails[4] }
-}
-
-fn position(name: Str) -> Size {
-  names.find_where(known => known == name) else panic("a known name")
-}
 
 // The receipt has " | " between its columns.
 data Expected { set: Text?, tax: Int, total: Int, minutes: Int, receipt: List<Text> }
@@ -439,7 +334,7 @@ test "the art nails match the model's where their allowances overlap with others
   for _ in 0..1000 {
     includes = [Per.art_nail, :design, Per.all[rng.below(3)]].map(per => Allowance {
       count: 1 + rng.below(2),
-      decorations: some_names(edit rng, 2) + [names[rng.below(5)]],
+      decorations: some_names(edit rng, 2) + [any_name(edit rng)],
       per,
     })
 
@@ -459,19 +354,14 @@ test "sets with free removals match the model, with the hands either way round" 
   sorts = each(sorts_of_allowance)
   var rng = random.new(11), won_by_removals = 0
   for _ in 0..500 {
-    without = random_menu(edit rng, prices_include_tax, sorts)
-    var salon = copy without
-    for edit removal in salon.removals { removal.price = rng.below(6) * 100 }
-    for edit set in salon.sets {
-      set.free_removals = some_names(edit rng, 3) + some_names(edit rng, 3)
-    }
-
+    salon = random_menu(edit rng, prices_include_tax, sorts)
     wanted = random_order(edit rng)
     priced = quote(salon, wanted)
     expect receipt(priced).lines().map(columns) == model(salon, wanted).receipt
     expect quote(salon, wanted.with_hands_swapped()).total == priced.total
 
-    all_charged = quote(without, wanted)
+    sets = salon.sets.map(set => SetMenu { ..set, free_removals: [] })
+    all_charged = quote(Menu { ..salon, sets }, wanted)
     expect priced.minutes == all_charged.minutes
     won_by_removals += Int(priced.bill.design.set?.name != all_charged.bill.design.set?.name)
   }
