@@ -1,25 +1,108 @@
 # Ten Nail Price Builder
 
-A library that prices a manicure finger by finger, and a small command that drives it. It tries each
-of a salon's set menus, uses the included decorations where they save most, and prices the rest
-individually. Then it adds removal, repairs, extensions, extra time, the artist's surcharge and any
-tax that the prices don't already include, and says how long an appointment to book.
+This is a library that prices a manicure finger by finger, and a small command that drives it. It's
+for a nail salon where every finger can carry a different stack of color, painting and stones.
 
-## The command
+You give it the salon's menu and a customer's order. It tries each of the salon's sets, uses the
+included decorations where they save most, and prices the rest individually. The customer gets the
+cheapest set that they're eligible for, or individual prices if those are lower. Then it adds removal,
+repairs, extensions, extra time, the artist's surcharge and any tax that the prices don't already
+include, and says how long an appointment to book.
 
-    stet build src/nailprice/main.stet -o tmp/nailprice
-    tmp/nailprice sample/menu.json sample/order.json
+## Pricing an order
 
-That prints [sample/receipt.txt](sample/receipt.txt): each layer, the total, and how each set
-compared. Give `-` as the order to read it from standard input. The exit code is 1 if the menu or the
-order is refused, 2 for a wrong argument or a file that can't be read, and 3 if output was lost.
+Build the command once, from the top of this folder:
 
-## The library
+```sh
+stet build src/nailprice/main.stet -o tmp/nailprice
+```
+
+It takes a menu and an order, both in JSON. This salon sells three decorations and two sets. Its
+customer wants nude on every nail and art on the ring fingers, and has old gel on one thumb.
+
+```sh
+cat > tmp/menu.json <<'END'
+{
+  "decorations": [
+    {"name": "nude", "kind": "color", "price": 550, "minutes": 3},
+    {"name": "flower", "kind": "painting", "price": 900, "minutes": 12},
+    {"name": "pearl", "kind": "stone", "price": 150, "minutes": 1}
+  ],
+  "sets": [
+    {"name": "Plain", "price": 4500, "includes": [{"count": 1, "kinds": ["color"], "per": "nail"}]},
+    {"name": "Bloom", "price": 5800, "includes": [
+      {"count": 1, "kinds": ["color"], "per": "nail"},
+      {"count": 2, "kinds": ["painting"]}
+    ]}
+  ],
+  "removals": [{"name": "gel", "price": 150, "minutes": 2}]
+}
+END
+
+cat > tmp/order.json <<'END'
+{
+  "left": {
+    "thumb": {"layers": ["nude"], "existing": "gel"},
+    "index": {"layers": ["nude"]},
+    "middle": {"layers": ["nude"]},
+    "ring": {"layers": ["nude", "flower", "pearl"]},
+    "little": {"layers": ["nude"]}
+  },
+  "right": {
+    "thumb": {"layers": ["nude"]},
+    "index": {"layers": ["nude"]},
+    "middle": {"layers": ["nude"]},
+    "ring": {"layers": ["nude", "flower"]},
+    "little": {"layers": ["nude"]}
+  }
+}
+END
+
+tmp/nailprice tmp/menu.json tmp/order.json
+```
+
+That prints this receipt. Bloom is the cheaper set for this design, so only the pearl and the removal
+are charged on top of it.
+
+```text
+Set           Bloom         ¥5,800
+left thumb    nude          in set
+left index    nude          in set
+left middle   nude          in set
+left ring     nude          in set
+left ring     flower        in set
+left ring     pearl           ¥150
+left little   nude          in set
+right thumb   nude          in set
+right index   nude          in set
+right middle  nude          in set
+right ring    nude          in set
+right ring    flower        in set
+right little  nude          in set
+left thumb    removal: gel    ¥150
+
+Subtotal                    ¥6,100
+Tax                           ¥610
+Total                       ¥6,710
+Appointment                 57 min
+
+This design under each set, before tax:
+Plain  ¥6,450
+Bloom  ¥5,950
+```
+
+The folder [sample](sample) has a fuller menu, with an order and its receipt.
+
+Give `-` as the order to read it from standard input. The exit code is 1 if the menu or the order is
+refused, 2 for a wrong argument or a file that can't be read, and 3 if output was lost.
+
+## Calling the library
 
 Add it to your own Stet project with `stet add PATH_TO_THIS_FOLDER salon/nailprice`.
 `nailprice.quote(menu, order)` returns a `Quote`, or fails with a `MenuError` or an `OrderError`.
-`nailprice.receipt(quote)` writes one out. [nailprice.stet](nailprice.stet) lists the types.
-Other languages use the command.
+`nailprice.receipt(quote)` writes a quote out as it's given, so if you change its amounts, they aren't
+added up again. [nailprice.stet](nailprice.stet) lists the types. Only Stet can call the library, and
+other languages use the command.
 
 ```stet
 import salon/nailprice { Allowance, Decoration, Hand, Menu, Nail, Order, SetMenu }
@@ -51,26 +134,26 @@ menu says otherwise. Only a menu's `decorations` is required.
 | Menu | |
 |-|-|
 | `decorations` | Each has a `name`, a `kind` (`color`, `painting` or `stone`), a `price` and `minutes`, for one layer on one nail. |
-| `sets` | Each has a `name`, a `price` and what it `includes`. It may add the conditions `first_visit_only`, `max_colors` and `not_with`, a list of decorations. Its `art_nails`, from 0 (the default) to 10, is the most nails on both hands together that may be its art nails. Its `free_removals`, empty by default, names the `removals` that are free with it. |
+| `sets` | Each has a `name`, a `price` and what it `includes`. It may add the conditions `first_visit_only`, `max_colors` and `not_with`, which lists the decorations that rule it out. Its `art_nails`, from 0 (the default) to 10, is the most nails on both hands together that may be its art nails. Its `free_removals`, empty by default, names the `removals` that are free with it. |
 | a set's `includes` | Each allowance covers up to `count` layers that are of one of its `kinds` or among its `decorations`. It can't name a decoration of one of its own `kinds`. Separate allowances may overlap. |
-| an allowance's `per` | What its `count` applies to: `design` is both hands together (the default), `nail` is each of the ten nails, and `art_nail` is each of the set's art nails. |
+| an allowance's `per` | It says what the `count` applies to: `design` is both hands together (the default), `nail` is each of the ten nails, and `art_nail` is each of the set's art nails. |
 | `removals`, `repairs`, `extensions` | Each has a `name`, a `price` and `minutes`, for one nail. |
 | `artists` | Each has a `name` and a `surcharge`. |
-| `extra_time` | The `minutes` and `price` of one block. |
-| `tax_percent` | From 0 to 100. It's 10 if it's left out. |
+| `extra_time` | It has the `minutes` and `price` of one block. |
+| `tax_percent` | It's from 0 to 100, and is 10 if it's left out. |
 | `prices_include_tax` | If it's true, every price on the menu includes tax, and the total equals the subtotal. The tax is then the part of the total that is tax, total × rate ÷ (100 + rate), and the receipt calls it "Tax included". It's false if it's left out, and tax is added to the subtotal. |
-| `base_minutes`, `slot_minutes` | What every visit takes (0), and the unit in which time is booked (1). |
+| `base_minutes`, `slot_minutes` | Every visit takes `base_minutes`, which is 0 by default. Time is booked in multiples of `slot_minutes`, which is 1 by default. |
 
 | Order | |
 |-|-|
 | `left`, `right` | Each has a `thumb`, `index`, `middle`, `ring` and `little` nail. One that's left out gets nothing. |
-| a nail | Its `layers`, from the bottom up, with one for each stone. A layer is one thing that the salon sells, and an allowance's `count` counts layers, so don't enter a second coat that the salon doesn't charge for. `existing` names a removal, `damage` a repair, and `extension` an extension. |
-| `first_visit`, `artist`, `extra_minutes` | For the whole visit. |
+| a nail | It lists its `layers` from the bottom up, with one for each stone. A layer is one thing that the salon sells, and an allowance's `count` counts layers, so don't enter a second coat that the salon doesn't charge for. `existing` names a removal, `damage` a repair, and `extension` an extension. |
+| `first_visit`, `artist`, `extra_minutes` | These are for the whole visit. They say whether it's the customer's first, name the artist, and ask for extra time. |
 
-Names have to match exactly. Two that look alike but are encoded differently, such as ゴ as one
-character and as コ with a mark, are different names.
+Names have to match exactly, in case and in character width. Two that look alike but are encoded
+differently, such as ゴ as one character and as コ with a mark, are different names.
 
-Three limits to know when you enter a set:
+There are three limits to know when you enter a set:
 
 - "A color on every nail" needs `"per": "nail"`. Without it, a `count` of 1 covers one layer in all.
 - `max_colors` counts a color even when it's paid for, so one accent can rule a set out.
@@ -138,7 +221,10 @@ With our gel on ten nails, Refill wins here:
 
 ## What's proved, and what's tested
 
-Proved of `quote`, for every menu and order:
+Stet's prover checks the claims in the code for every possible input, and `stet prove` runs it. A test
+only tries some inputs, and `stet test --scripts` runs them all.
+
+These are proved of `quote`, for every menu and order:
 
 - It always ends and never panics, so an order gets either a price or a refusal. No amount overflows.
 - An order is refused just when it asks for something that isn't on the menu, or the menu has one of
@@ -172,7 +258,7 @@ Proved of `quote`, for every menu and order:
 - Swapping the hands doesn't change the total, the tax, the appointment's length, or whether the order
   is refused.
 
-Proved of the receipt's lines (src/lines.stet), before they're written out as text:
+These are proved of the receipt's lines (src/lines.stet), before they're written out as text:
 
 - The set, each art nail, layer, removal, repair and extension, the extra time and the artist have one
   line each, with the bill's finger, name and price.
@@ -185,15 +271,17 @@ that its answer is valid and the cheapest. The check is proved right, and the se
 it. The proofs rely on what Stet's standard library says of itself, and on memory not running out. They
 don't say how long a call takes.
 
-Only tested:
+These are only tested:
 
-- The receipt's text (src/receipt.stet): its wording, the totals and the comparison as they're printed,
-  and which kind of row comes after which. Whole receipts are compared with those of a model that tries
-  every possibility.
-- That a menu gives the same bill, comparison and length with `prices_include_tax` true as with it
-  false. The rules above are proved for both.
-- Reading JSON, the command's messages and its exit codes. The command refuses a misspelled field. If
-  you read the JSON yourself, use `json.decode_strict`, since `json.decode` skips one.
-- Adding the library to another project, and calling it from there.
-- Which mistake a refusal names, and which reason is shown when several rule a set out.
-- Speed, against 20 sets: 200,000 layers if they have no art nails, and 60 layers if each has five.
+- The receipt's text (src/receipt.stet) has the right wording, totals and comparison, and its kinds of
+  row come in the right order. Whole receipts are compared with those of a model that tries every
+  possibility.
+- A menu gives the same bill, comparison and length with `prices_include_tax` true as with it false.
+  The rules above are proved for both.
+- The command reads JSON correctly, and gives the right messages and exit codes. It refuses a misspelled
+  field. If you read the JSON yourself, use `json.decode_strict`, since `json.decode` skips one.
+- Another project can add the library and call it, and the example at the top runs as it's shown.
+- A refusal names the right one of several mistakes, and the right reason is shown when several rule a
+  set out. [NOTES.md](NOTES.md) says which those are.
+- It's quick enough against 20 sets, with 200,000 layers if they have no art nails, and with 60 layers
+  if each has five.
