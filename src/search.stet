@@ -101,11 +101,12 @@ fn Search.find_room(self, newcomer: PieceIndex, edit trail: Trail) -> QuotaIndex
 
   if @try_moving(newcomer, edit trail, newcomer) is some(roomy) { return roomy }
 
-  // The newcomer has been tried, and so has each member of the quotas before `turn`. So if the
-  // queue runs out, it's a dead end.
   var turn: Size = 0
   while turn < trail.queue.size {
     invariant @is_trail(trail, newcomer) and @are_full(trail) and turn <= trail.queue.size
+
+    // Each member of the quotas before `turn` has been tried. So if the queue runs out, it's a dead
+    // end.
     invariant @has_tried_members(trail, turn)
     decreases @quotas.size - turn
 
@@ -114,6 +115,8 @@ fn Search.find_room(self, newcomer: PieceIndex, edit trail: Trail) -> QuotaIndex
     for done, mover in movers {
       invariant @is_trail(trail, newcomer) and @are_full(trail)
       invariant turn < trail.queue.size and trail.queue[turn] == full
+
+      // A dead end also needs the newcomer itself to have been tried.
       invariant @has_tried(trail, @seating.pieces[newcomer])
       invariant @has_tried_members(trail, turn)
       invariant every at in 0..done { @has_tried(trail, @seating.pieces[movers[at]]) }

@@ -11,13 +11,7 @@ proof fn design_is_as_ordered(design: Design, layers: [Layer], menu: Menu, order
     == order.wanted(:layers).sum(name => menu.decoration(name)?.minutes else 0)
 
   prove promises.requests_for(design.layers) == promises.requests_for(layers)
-  prove promises.lists_every_layer(design.layers, menu, order)
 
-  sum_same(
-    layers,
-    layer => if layer.covered_by is none { layer.decoration.price } else { 0 },
-    layer => menu.decoration(layer.decoration.name)?.price else 0,
-  )
   sum_same(
     design.layers,
     layer => layer.decoration.minutes,
